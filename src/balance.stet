@@ -44,7 +44,7 @@ pub type Side = left | right
 
 // A piece together with its load. Their center of weight is at moment / weight, but nothing ever
 // divides the two, so nothing is rounded.
-pub data Balance { weight: Int, moment: Int, contact: Span, support: Placement? }
+pub data Balance { own: Placement, weight: Int, moment: Int, contact: Span, support: Placement? }
 
 // The end of the contact that's nearer to the center of weight. A tie goes to the right.
 pub fn Balance.side(self) -> Side {
@@ -67,9 +67,19 @@ pub fn Balance.spare_torque(self) -> Int {
   }
 }
 
+pub fn Balance.tips(self) -> Bool { @spare_torque() < 0 }
+
+pub fn balances(placed: [Placement]) -> List<Balance> {
+  proved require every at in 0..placed.size { touching(placed, at) is not none }
+  claim result.size == placed.size
+  claim every at, balance in result { balance == balance_of(placed, at) }
+
+  List.filled_by(placed.size, at => balance_of(placed, at))
+}
+
 pub fn balance_of(placed: [Placement], at: Size) -> Balance {
   proved require at < placed.size and touching(placed, at) is not none
-  claim result.weight > 0
+  claim result.own == placed[at] and result.weight > 0
   claim touching(placed, at) == result.contact
 
   // moment / weight is the true center of weight.
@@ -81,7 +91,7 @@ pub fn balance_of(placed: [Placement], at: Size) -> Balance {
   support = placed[..at].first_where(lower => own.rests_on(lower))
   surface = if support is some(book) { book.span() } else { tabletop }
   (weight, moment) = weight_and_moment(placed, at)
-  Balance { weight, moment, contact: own.span().shared_with(surface), support }
+  Balance { own, weight, moment, contact: own.span().shared_with(surface), support }
 }
 
 fn weight_and_moment(placed: [Placement], at: Size) -> (Int, Int) {
@@ -120,5 +130,5 @@ pub proof fn margin_is_true(placed: List<Placement>, at: Size, balance: Balance)
     == min(torque(placed, at, balance.contact.left), -torque(placed, at, balance.contact.right))
   claim torque(placed, at, balance.pivot())
     == if balance.side() is :left { balance.spare_torque() } else { -balance.spare_torque() }
-  claim stands(placed, at) == (balance.spare_torque() >= 0)
+  claim stands(placed, at) == not balance.tips()
 }

@@ -1,0 +1,130 @@
+// A stack, which can only be built by legal placements.
+import ./balance { Balance, balances, margin_is_true, stands, touching }
+import ./legality { all_stand, has_one_support, is_available, is_clear, is_legal }
+import ./pieces { Piece }
+import ./placement { Placement }
+import ./room { Fixture, Obstacle, left_wall, right_wall, tabletop }
+
+pub type Stack {
+  pub readonly books: List<Piece>,
+  pub readonly obstacles: List<Obstacle>,
+  pub readonly placed: List<Placement>,
+}
+  // Each placement was legal when it was made, so every stage has stood.
+  claim every at, next in @placed { is_legal(@books, @obstacles, @placed[..at], next) }
+
+pub type Refusal =
+  | not_offered
+  | already_placed
+  | hits_wall
+  | hits_fixture(Fixture)
+  | hits_piece(Piece)
+  | unsupported
+  | bridges(Piece, Piece)
+  | props_up(Piece)
+  | on_teacup
+  | teacup_on_table
+  | tips(List<Balance>)  // This holds the whole stack as it would have been.
+
+pub fn Stack.new(books: [Piece], obstacles: [Obstacle]) -> Stack {
+  Stack { books, obstacles, placed: [] }
+}
+
+pub fn Stack.place(edit self, next: Placement) {
+  claim succeeds == is_legal(@books, @obstacles, old @placed, next)
+  claim @placed == if succeeds { old @placed + [next] } else { old @placed }
+  claim @books == old @books and @obstacles == old @obstacles
+
+  @check_available(next.piece)
+  @check_clear(next)
+  @check_support(next)
+  @check_balance(next)
+  @placed.push(next)
+}
+
+// Takes back the latest placement. Taking out any other could bring the stack down.
+pub fn Stack.undo(edit self) -> Placement? {
+  claim result == (old @placed).last()
+  claim old @placed == if result is some(last) { @placed + [last] } else { @placed }
+
+  @placed.pop()
+}
+
+pub fn Stack.find(self, piece: Piece) -> Placement? {
+  @placed.first_where(each => each.piece == piece)
+}
+
+pub fn Stack.balances(self) -> List<Balance> {
+  proof every_stage_stands(self, @placed.size)
+  balances(@placed)
+}
+
+fn Stack.check_available(self, piece: Piece) {
+  claim succeeds == is_available(@books, @placed, piece)
+
+  if piece is not :teacup and not @books.has(piece) { fail Refusal.not_offered }
+  if @find(piece) is not none { fail Refusal.already_placed }
+}
+
+fn Stack.check_clear(self, next: Placement) {
+  claim succeeds == is_clear(@obstacles, @placed, next)
+
+  span = next.span()
+  if span.left < left_wall or span.right > right_wall { fail Refusal.hits_wall }
+  if @obstacles.first_where(each => each.blocks(span, next.row)) is some(obstacle) {
+    fail Refusal.hits_fixture(obstacle.fixture)
+  }
+
+  if @placed.first_where(each => next.collides_with(each)) is some(other) {
+    fail Refusal.hits_piece(other.piece)
+  }
+}
+
+fn Stack.check_support(self, next: Placement) {
+  claim succeeds == has_one_support(@placed, next)
+
+  if @placed.first_where(each => each.rests_on(next)) is some(upper) {
+    fail Refusal.props_up(upper.piece)
+  }
+
+  if next.row == 0 {
+    if not next.span().overlaps(tabletop) { fail Refusal.unsupported }
+    if next.piece is :teacup { fail Refusal.teacup_on_table }
+    return
+  }
+
+  match @placed.filter(lower => next.rests_on(lower)) {
+    [] => fail Refusal.unsupported
+    [lower] => if lower.piece is :teacup { fail Refusal.on_teacup }
+    [first, second, ..] => fail Refusal.bridges(first.piece, second.piece)
+  }
+}
+
+fn Stack.check_balance(self, next: Placement) {
+  proved require has_one_support(@placed, next)
+  claim succeeds == all_stand(@placed + [next])
+
+  trial = @placed + [next]
+  proof every_stage_stands(self, @placed.size)
+  prove every at in 0..@placed.size { touching(trial, at) is not none } by {
+    prove stands(@placed, at)
+    prove trial[..at] == @placed[..at]
+  }
+
+  prove trial[..@placed.size] == @placed
+  outcome = balances(trial)
+  prove every at, each in outcome { stands(trial, at) == not each.tips() } by {
+    margin_is_true(trial, at, each)
+  }
+
+  if outcome.any(each => each.tips()) { fail Refusal.tips(outcome) }
+}
+
+pub proof fn every_stage_stands(stack: Stack, count: Size) {
+  require count <= stack.placed.size
+  claim all_stand(stack.placed[..count])
+
+  if count > 0 {
+    prove stack.placed[..count] == stack.placed[..count - 1] + [stack.placed[count - 1]]
+  }
+}
