@@ -38,7 +38,8 @@ pub fn shelf(left: Position, right: Position, row: Size) -> List<Obstacle> {
 // A lamp on the table or the floor, whose shade begins at `row`.
 pub fn standing_lamp(at: Position, row: Size) -> List<Obstacle> {
   span = Span { left: at, right: at }
-  [shade(at, row), Obstacle { fixture: :stem, span, bottom: Int.min_value(), top: row - 1 }]
+  bottom = if at <= tabletop.right { 0 } else { Int.min_value() }
+  [shade(at, row), Obstacle { fixture: :stem, span, bottom, top: row - 1 }]
 }
 
 // A lamp that hangs from the ceiling, down to `row`.
