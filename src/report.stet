@@ -1,0 +1,113 @@
+// Puts margins, tipping points and refusals into words.
+import unicode
+import ./balance { Balance }
+import ./pieces { Piece }
+import ./room { left_wall, right_wall, tabletop }
+import ./stack { Refusal }
+
+// Lists the stack from the top down, and then the pieces that are still in hand.
+pub fn margins(books: [Piece], balances: [Balance]) -> Text {
+  var rows: List<List<Text>> = [
+    ["", "in", "oz", "at", "on", "with load", "center", "margin", "would tip"],
+  ]
+  for balance in balances.sorted_by(each => (-each.own.row, each.own.middle)) {
+    rows.push(piece_cells(balance.own.piece) + balance_cells(balance))
+  }
+
+  for piece in books + [Piece.teacup] {
+    if not balances.any(each => each.own.piece == piece) {
+      rows.push(piece_cells(piece) + ["", "(in hand)"])
+    }
+  }
+
+  unicode.format_table(rows, [:left, :right, :right, :right, :left, :right, :right, :right])
+    .trim_end()
+}
+
+fn piece_cells(piece: Piece) -> List<Text> { [piece.title, "{piece.length}", "{piece.weight}"] }
+
+fn balance_cells(balance: Balance) -> List<Text> {
+  [
+    "{balance.own.middle}",
+    if balance.support is some(book) { book.piece.letter() } else { "table" },
+    "{balance.weight} oz",
+    fraction(balance.moment, balance.weight),
+    fraction(balance.spare_torque(), balance.weight),
+    "{balance.side().name} at {balance.pivot()}",
+  ]
+}
+
+// Writes a mixed number in its lowest terms, such as -2 1/3.
+fn fraction(numerator: Int, denominator: Int) -> Text {
+  require denominator > 0
+
+  if numerator % denominator == 0 { return "{numerator / denominator}" }
+  sign = if numerator < 0 { "-" } else { "" }
+  whole = numerator.abs() / denominator
+  rest = numerator.abs() % denominator
+  common = rest.gcd(denominator)
+  part = "{rest / common}/{denominator / common}"
+  if whole == 0 { "{sign}{part}" } else { "{sign}{whole} {part}" }
+}
+
+// The piece with the least margin. A tie goes to the one that was placed first.
+pub fn weakest(balances: [Balance]) -> Balance? {
+  claim (result is none) == balances.is_empty()
+
+  var least = try balances.first()
+  for each in balances {
+    if each.spare_torque() * least.weight < least.spare_torque() * each.weight { least = each }
+  }
+
+  least
+}
+
+pub fn closest_call(balance: Balance) -> Text {
+  spare = balance.spare_torque()
+  margin = if spare == 0 { "nothing" } else { "{fraction(spare, balance.weight)} in" }
+  "Closest to tipping: the {balance.own.piece.title}, {tipping_point(balance)}, with {margin} to spare."
+}
+
+fn tipping_point(balance: Balance) -> Text {
+  side = balance.side().name
+  pivot = balance.pivot()
+  place = match balance.support {
+    none if pivot == tabletop.right => "the table's edge"
+    some(book) if pivot == book.span().left or pivot == book.span().right =>
+      "the end of the {book.piece.title}"
+    else => "its own end"
+  }
+
+  "to the {side} over {place} (at {pivot})"
+}
+
+// A placement can tip several of the books below it. The game names the highest of them.
+pub fn highest_tipping(outcome: [Balance]) -> Balance {
+  outcome.last_where(each => each.tips()) else panic("a stack that tips has a piece that tips")
+}
+
+fn tip(balance: Balance) -> Text {
+  piece = balance.own.piece
+  subject = if balance.weight == piece.weight { "Its" } else { "With its load, its" }
+  center = fraction(balance.moment, balance.weight)
+  excess = fraction(-balance.spare_torque(), balance.weight)
+  "The {piece.title} would tip {tipping_point(balance)}. "
+    + "{subject} center of weight would be at {center}, which is {excess} in too far."
+}
+
+pub fn refusal(piece: Piece, reason: Refusal) -> Text {
+  name = "The {piece.title}"
+  match reason {
+    :not_offered => "{name} is out on loan for this puzzle."
+    :already_placed => "{name} is already in the stack. Type undo to take pieces back."
+    :hits_wall => "{name} would hit a wall. The room runs from {left_wall} to {right_wall}."
+    :hits_fixture(fixture) => "{name} would hit {fixture.title}."
+    :hits_piece(other) => "{name} would hit the {other.title}."
+    :unsupported => "{name} would have no book or table under it."
+    :bridges(first, second) => "{name} would rest on both the {first.title} and the {second.title}."
+    :props_up(upper) => "{name} would be a second support for the {upper.title}."
+    :on_teacup => "Nothing goes on top of the tea."
+    :teacup_on_table => "Anyone can put a teacup on a table. This one goes on a book."
+    :tips(outcome) => tip(highest_tipping(outcome))
+  }
+}
