@@ -18,6 +18,13 @@ pub fn Puzzle.is_solved_by(self, stack: Stack) -> Bool {
   stack.placed.any(each => each.piece is :teacup and each.middle >= @target)
 }
 
+pub const count = all.size
+
+// A puzzle's number, as the player knows it.
+pub type Number = Int where 1 <= it <= count
+
+pub fn numbered(number: Number) -> Puzzle { all[number - 1] }
+
 fn put(piece: Piece, middle: Position, row: Size) -> Placement { Placement { piece, middle, row } }
 
 pub const all: List<Puzzle> = [

@@ -1,0 +1,75 @@
+// Reads a line that the player typed.
+import ./pieces { Piece }
+import ./puzzles
+import ./room { Position, left_wall, right_wall }
+
+pub type Command =
+  | place(Move)
+  | undo
+  | restart
+  | look
+  | list_puzzles
+  | open(puzzles.Number)
+  | next
+  | help
+  | quit
+
+pub data Move { piece: Piece, middle: Position, onto: Support }
+
+// `highest` is whatever the piece meets first as it's lowered.
+pub type Support = highest | tabletop | book(Piece)
+
+pub type Mistake = unknown_command | unknown_piece | bad_position | bad_support | bad_puzzle
+
+pub fn Mistake.advice(self) -> Text {
+  match self {
+    :unknown_command => "That isn't a book or a command. Type help to see what you can do."
+    :unknown_piece => "Name a book or the teacup by its title or its first letter."
+    :bad_position =>
+      "Say where its middle goes, as a whole number from {left_wall} to {right_wall}."
+    :bad_support => "Only a support can follow the number, as in \"on atlas\" or \"on table\"."
+    :bad_puzzle => "The puzzles are numbered from 1 to {puzzles.count}."
+  }
+}
+
+pub fn parse(line: Str) -> Command {
+  lowered = line.lower_ascii()
+  words = lowered.words().list()
+  match words {
+    [] | ["look"] => :look
+    ["undo"] | ["u"] => :undo
+    ["restart"] => :restart
+    ["puzzles"] | ["puzzle"] => :list_puzzles
+    ["puzzle", number] => :open(parse_puzzle(number))
+    ["next"] => :next
+    ["help"] | ["?"] => :help
+    ["quit"] | ["q"] => :quit
+    [first, ..] => {
+      piece = piece_named(first) else fail Mistake.unknown_command
+      :place(parse_move(piece, words[1..]))
+    }
+  }
+}
+
+fn parse_puzzle(word: Str) -> puzzles.Number {
+  number = word.to_int() else fail Mistake.bad_puzzle
+  puzzles.Number.of(number) else fail Mistake.bad_puzzle
+}
+
+fn parse_move(piece: Piece, words: [Str]) -> Move {
+  number = words.first()?.to_int() else fail Mistake.bad_position
+  middle = Position.of(number) else fail Mistake.bad_position
+  onto: Support = match words[1..] {
+    [] => :highest
+    ["on", "table"] => :tabletop
+    ["on", name] => :book(piece_named(name) else fail Mistake.unknown_piece)
+    else => fail Mistake.bad_support
+  }
+
+  Move { piece, middle, onto }
+}
+
+fn piece_named(word: Str) -> Piece? {
+  if word == "cup" { return :teacup }
+  Piece.all.first_where(piece => word == piece.name or word == piece.letter().lower_ascii())
+}

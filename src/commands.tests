@@ -1,0 +1,22 @@
+test "any move can be typed in full" (piece: Piece, middle: Position, lower: Piece) {
+  expect parse("{piece.title} {middle} on {lower.title}")
+    == :place(Move { piece, middle, onto: :book(lower) })
+}
+
+test "any move can be typed by its letter" (piece: Piece, middle: Position) {
+  expect parse("{piece.letter()} {middle}") == :place(Move { piece, middle, onto: :highest })
+}
+
+expect parse("  CUP\t+3 on Table ") == :place(Move { piece: :teacup, middle: 3, onto: :tabletop })
+expect parse("") == :look
+expect parse("u") == :undo
+expect parse("puzzle 2") == :open(2)
+
+expect parse("dance") fails :unknown_command
+expect parse("a 1 on floor") fails :unknown_piece
+expect parse("a 1 1/2") fails :bad_support
+
+test "numbers are checked as they come in" {
+  expect parse(each("a", "a 1.5", "a 25", "a -15", "a 99999999999999999999")) fails :bad_position
+  expect parse("puzzle {each(0, puzzles.count + 1)}") fails :bad_puzzle
+}
