@@ -1,0 +1,187 @@
+// One sitting at the table. It takes a command and returns what to print, and uses no ports.
+import unicode
+import unicode/wrapping
+import ./balance { Balance }
+import ./commands { Command, Move }
+import ./picture { Pivot }
+import ./pieces { Piece }
+import ./placement { Placement }
+import ./puzzles { Puzzle }
+import ./report
+import ./stack { Refusal, Stack }
+
+const line_width = 78.0
+
+const introduction = """
+  PAST THE TABLE'S EDGE
+
+  You're a bored librarian, and you'd like your tea a long way from the table.
+  Stack books out past the edge, one at a time, and set the teacup on one.
+  Name a piece and say where its middle goes. The edge is at 0, so "journal -3"
+  is 3 inches back from it, and "teacup 2" is 2 past it. Type help for more.
+  """
+
+const help = """
+  atlas -2          lower the Atlas onto the stack, with its middle at -2
+  a -2              the same, by its first letter
+  a -2 on f         slide it in on the Folio, under whatever is higher up
+  a -2 on table     slide it in on the table
+  t 9               set the teacup down with its middle at 9
+  undo, u           take back the latest piece
+  restart           clear the table
+  look              draw the stack again
+  puzzles           list the puzzles
+  puzzle 4, next    go to another puzzle
+  quit, q           go back to work
+
+  Each piece rests on one book or the table, and a book may carry several. It
+  stands if the center of weight of it and its load is over its support, and
+  exactly on the end will do. Its margin is how many inches that center is from
+  the point where it would tip. The stack has to stand after every placement.
+  You may touch lamps, shelves and walls, but they hold nothing up or down.
+  Books are drawn by weight: [--light--] [==middling==] [##heavy##].
+  """
+
+pub type Game { number: puzzles.Number, stack: Stack, solved: Set<Int> }
+  // The stack is always built from this puzzle's books, among this puzzle's obstacles.
+  claim @stack.books == puzzles.numbered(@number).books
+  claim @stack.obstacles == puzzles.numbered(@number).obstacles
+
+pub fn Game.new(number: puzzles.Number) -> Game {
+  Game { number, stack: puzzles.numbered(number).empty_stack(), solved: Set() }
+}
+
+pub fn Game.welcome(self) -> Text { paragraphs([introduction, @briefing()]) }
+
+pub fn Game.respond(edit self, command: Command) -> Text {
+  match command {
+    :place(move) => @place(move)
+    :undo => @undo()
+    :restart => @open(@number)
+    :look => @briefing()
+    :list_puzzles => @puzzle_list()
+    :open(number) => @open(number)
+    :next => @open_next()
+    :help => help
+    :quit => "Back to work, with {@solved.size} of {puzzles.count} puzzles solved."
+  }
+}
+
+fn Game.puzzle(self) -> Puzzle { puzzles.numbered(@number) }
+
+fn Game.place(edit self, move: Move) -> Text {
+  row = match move.onto {
+    :highest => landing_row(@stack.placed, move)
+    :tabletop => 0
+    :book(piece) => {
+      lower = @stack.find(piece) else return "The {piece.title} isn't in the stack."
+      lower.row + 1
+    }
+  }
+
+  @stack.place(Placement { piece: move.piece, middle: move.middle, row }) catch reason {
+    return @refusal(move.piece, reason)
+  }
+
+  if @puzzle().is_solved_by(@stack) { @solved.add(@number) }
+  @status()
+}
+
+// The row where a piece stops if it's lowered from above. Lamps and shelves are steered around.
+fn landing_row(placed: [Placement], move: Move) -> Int {
+  shadow = Placement { piece: move.piece, middle: move.middle, row: 0 }
+  placed.filter(lower => lower.overlaps(shadow)).map(lower => lower.row + 1).max() else 0
+}
+
+fn Game.refusal(self, piece: Piece, reason: Refusal) -> Text {
+  explanation = report.refusal(piece, reason)
+  :tips(outcome) = reason else return wrapped(explanation)
+  tipping = report.highest_tipping(outcome)
+  paragraphs([
+    @view(outcome, Pivot { position: tipping.pivot(), row: tipping.own.row }),
+    wrapped("{explanation} The ^ marks the tipping point."),
+    "You snatch the {piece.title} back, and the stack is as it was.",
+  ])
+}
+
+fn Game.undo(edit self) -> Text {
+  taken = @stack.undo() else return "There's nothing to take back."
+  paragraphs(["You take back the {taken.piece.title}.", @status()])
+}
+
+fn Game.open(edit self, number: puzzles.Number) -> Text {
+  @number = number
+  @stack = puzzles.numbered(number).empty_stack()
+  @briefing()
+}
+
+fn Game.open_next(edit self) -> Text {
+  number =
+    puzzles.Number.of(@number + 1) else return "This is the last one. Type puzzles to see them all."
+  @open(number)
+}
+
+fn Game.briefing(self) -> Text {
+  puzzle = @puzzle()
+  heading = """
+    Puzzle {@number} of {puzzles.count}: {puzzle.title}
+    {puzzle.story}
+    Get the teacup's middle {puzzle.target} inches past the edge.
+    """
+  paragraphs([heading, @status()])
+}
+
+fn Game.status(self) -> Text {
+  balances = @stack.balances()
+  var parts: List<Text> = [@view(balances)]
+  if report.weakest(balances) is some(weakest) { parts.push(wrapped(report.closest_call(weakest))) }
+  if @stack.find(:teacup) is some(cup) { parts.push(wrapped(@verdict(cup))) }
+  paragraphs(parts)
+}
+
+fn Game.view(self, balances: [Balance], pivot: Pivot? = none) -> Text {
+  paragraphs([
+    picture.draw(@puzzle(), balances.map(each => each.own), pivot),
+    report.margins(@stack.books, balances),
+  ])
+}
+
+fn Game.verdict(self, cup: Placement) -> Text {
+  if not @puzzle().is_solved_by(@stack) {
+    shortfall = (@puzzle().target - cup.middle).with_noun("inch", "inches")
+    return "The tea is safe, but {shortfall} short of the goal. Type undo to try again."
+  }
+
+  onward = if @solved.size == puzzles.count {
+    "That's every puzzle. The tea, of course, has gone cold."
+  } else if @number == puzzles.count {
+    "Type puzzles to see what's left."
+  } else {
+    "Type next for another."
+  }
+
+  "Solved! The tea stands {cup.middle} inches past the table's edge. {onward}"
+}
+
+fn Game.puzzle_list(self) -> Text {
+  var rows = List<List<Text>>()
+  for number in 1..=puzzles.count {
+    puzzle = puzzles.numbered(number)
+    var cells: List<Text> = [
+      "{number}",
+      puzzle.title,
+      puzzle.books.size.with_noun("book"),
+      "{puzzle.target} in",
+    ]
+    if @solved.has(number) { cells.push("solved") }
+    rows.push(cells)
+  }
+
+  unicode.format_table(rows, [:right, :left, :left, :right]).trim_end()
+}
+
+fn paragraphs(parts: [Text]) -> Text { parts.join("\n\n") }
+
+fn wrapped(text: Str) -> Text {
+  wrapping.at_spaces(text, line_width, word => F64(word.size)).join("\n")
+}

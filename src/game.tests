@@ -1,0 +1,90 @@
+import ./room
+
+// Plays commands that are separated by commas, and returns the answer to the last.
+fn Game.play(edit self, lines: Str) -> Text {
+  var answer = ""
+  for line in lines.split(',') { answer = @respond(commands.parse(line)) }
+  answer
+}
+
+test "only a teacup at the target wins" {
+  var game = Game.new(1)
+  expect game.play("j -2, t 3").ends_with("1 inch short of the goal. Type undo to try again.")
+  expect not game.play("puzzles").contains("solved")
+  expect game.play("undo, t 4").contains("Solved! The tea stands 4 inches past")
+  expect game.play("restart, puzzles").lines()[0].ends_with("solved")
+  expect game.stack.placed.is_empty()
+}
+
+test "a placement that tips is shown, and then taken back" {
+  var game = Game.new(1)
+  before = game.play("j 0, look")
+  answer = game.play("t 4")
+  expect answer.contains(`""^`) and answer.contains(`\_T_/`)
+  expect answer.contains("-1 1/3  right at 0")  // 4 oz at 4 in, over 12 oz in all.
+  expect answer.contains("The Journal would tip to the right over the table's edge (at 0).")
+  expect game.play("look") == before
+}
+
+test "a book lands on top, unless it's slid in underneath" {
+  var game = Game.new(8)
+  _ = game.play("m -3, p -3, a -5, n -10 on table")
+  expect game.stack.find(:novel)?.row == 0
+  _ = game.play("undo, n -6")
+  expect game.stack.find(:novel)?.row == 3
+}
+
+test "each refusal says why" {
+  var game = Game.new(6)
+  expect game.play("undo") == "There's nothing to take back."
+  expect game.play("a 0") == "The Atlas is out on loan for this puzzle."
+  expect game.play("f -7") == "The Folio would hit a wall. The room runs from -14 to 24."
+  expect game.play("f 8") == "The Folio would have no book or table under it."
+  expect game.play("f 0 on g") == "The Gazetteer isn't in the stack."
+  expect game.play("t -1") == "Anyone can put a teacup on a table. This one goes on a book."
+  expect game.play("f -5, f 0").starts_with("The Folio is already in the stack.")
+  expect game.play("d -5") == "The Dictionary would hit a shelf."
+  expect game.play("g 3, d 2 on f") == "The Dictionary would hit the Gazetteer."
+  expect game.play("d -3, j 7, t 1")
+    == "The Teacup would rest on both the Dictionary and the Journal."
+  expect game.play("undo, t 7, j 7") == "Nothing goes on top of the tea."
+  expect game.play("puzzle 8, m -3, a -3, n -10 on table")
+    == "The Novel would be a second support for the Atlas."
+}
+
+test "the whole game can be won" {
+  var game = Game.new(1), answer = ""
+  for puzzle in puzzles.all {
+    for next in puzzle.solution { answer = game.play("{next.piece.name} {next.middle}") }
+    expect answer.contains("Solved!")
+    _ = game.play("next")
+  }
+
+  expect answer.contains("gone cold")
+  expect game.play("next").starts_with("This is the last one.")
+}
+
+test "any play gets answers that fit in 80 columns" (
+  number: puzzles.Number,
+  played: List<Command>,
+) {
+  var game = Game.new(number)
+  expect game.welcome().lines().all(line => line.size < 80)
+  for command in played {
+    expect game.respond(command).lines().all(line => line.size < 80)
+  }
+}
+
+test "any move at any stage of a solution can be shown" {
+  var game = Game.new(each(1..=puzzles.count))
+  for next in copy game.puzzle().solution {
+    for piece in game.stack.books + [Piece.teacup] {
+      for middle in room.left_wall..=room.right_wall {
+        var trial = copy game
+        expect trial.play("{piece.name} {middle}").lines().all(line => line.size < 80)
+      }
+    }
+
+    game.stack.place(next)
+  }
+}
