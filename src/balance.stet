@@ -1,7 +1,7 @@
 // Whether a piece stands, and by how much. Every list of placements here is in building order, so a
 // piece comes after the one that it rests on.
 import ./placement { Placement }
-import ./room { Span, tabletop }
+import ./room { Span, left_wall, tabletop }
 
 // Whether `upper` is `lower` itself, or presses on it directly or through other pieces.
 pub spec fn bears(placed: [Placement], lower: Int, upper: Int) -> Bool {
@@ -24,53 +24,39 @@ pub spec fn torque(placed: [Placement], at: Int, point: Int) -> Int {
   range_list(0, placed.size).sum(upper => torque_from(placed, at, upper, point))
 }
 
-// A piece stands if it turns over neither end of its contact with its support.
+// A piece stands if it turns over neither end of its support.
 pub spec fn stands(placed: [Placement], at: Int) -> Bool {
-  0 <= at < placed.size
-    and touching(placed, at) is some(contact)
-    and torque(placed, at, contact.left) >= 0
-    and torque(placed, at, contact.right) <= 0
+  surface_under(placed, at) is some(surface)
+    and torque(placed, at, surface.left) >= 0
+    and torque(placed, at, surface.right) <= 0
 }
 
-// The part of a piece's underside that touches its support, if it has one.
-pub spec fn touching(placed: [Placement], at: Int) -> Span? {
+// The top of a piece's support, if it has one.
+pub spec fn surface_under(placed: [Placement], at: Int) -> Span? {
   own = placed.get(at) else return none
-  if own.row == 0 { return own.span().shared_with(tabletop) }
+  if own.row == 0 { return tabletop }
   below = try placed[..at].find_where(lower => own.rests_on(lower))
-  own.span().shared_with(placed[below].span())
+  placed[below].span()
 }
 
 pub type Side = left | right
 
-// A piece together with its load. Their center of weight is at moment / weight, but nothing ever
-// divides the two, so nothing is rounded.
-pub data Balance { own: Placement, weight: Int, moment: Int, contact: Span, support: Placement? }
-
-// The end of the contact that's nearer to the center of weight. A tie goes to the right.
-pub fn Balance.side(self) -> Side {
-  if 2 * @moment < (@contact.left + @contact.right) * @weight { :left } else { :right }
+// A piece together with its load. Their center of weight is at moment / weight, which is kept as a
+// fraction so that nothing is rounded.
+pub data Balance {
+  own: Placement,
+  support: Placement?,  // This is none for a book on the table.
+  weight: Int,
+  moment: Int,
+  side: Side,         // The way that it would tip.
+  pivot: Int,         // The point that it would tip over.
+  spare_torque: Int,  // The margin in inches, times the weight.
 }
 
-// The point over which the piece would tip.
-pub fn Balance.pivot(self) -> Int {
-  match @side() {
-    :left => @contact.left
-    :right => @contact.right
-  }
-}
-
-// The margin in inches, times the weight. It's negative if the piece tips.
-pub fn Balance.spare_torque(self) -> Int {
-  match @side() {
-    :left => @moment - @contact.left * @weight
-    :right => @contact.right * @weight - @moment
-  }
-}
-
-pub fn Balance.tips(self) -> Bool { @spare_torque() < 0 }
+pub fn Balance.tips(self) -> Bool { @spare_torque < 0 }
 
 pub fn balances(placed: [Placement]) -> List<Balance> {
-  proved require every at in 0..placed.size { touching(placed, at) is not none }
+  proved require every at in 0..placed.size { surface_under(placed, at) is not none }
   claim result.size == placed.size
   claim every at, balance in result { balance == balance_of(placed, at) }
 
@@ -78,30 +64,52 @@ pub fn balances(placed: [Placement]) -> List<Balance> {
 }
 
 pub fn balance_of(placed: [Placement], at: Size) -> Balance {
-  proved require at < placed.size and touching(placed, at) is not none
+  proved require at < placed.size and surface_under(placed, at) is not none
   claim result.own == placed[at] and result.weight > 0
-  claim touching(placed, at) == result.contact
+  claim result.tips() == not stands(placed, at)
 
-  // moment / weight is the true center of weight.
+  // moment / weight is the true center of weight, and the margin runs from there to the pivot.
   claim every point: Int {
     torque(placed, at, point) == result.moment - point * result.weight
   }
 
+  claim torque(placed, at, result.pivot)
+    == if result.side is :left { result.spare_torque } else { -result.spare_torque }
+
+  // The pivot is the table's edge, or else the nearer end of the book below.
+  claim surface_under(placed, at) is some(surface)
+    and result.pivot == if result.side is :left { surface.left } else { surface.right }
+  claim if placed[at].row == 0 { result.pivot == 0 }
+  claim if placed[at].row > 0 and surface_under(placed, at) is some(surface) {
+    result.spare_torque == min(torque(placed, at, surface.left), -torque(placed, at, surface.right))
+  }
+
   own = placed[at]
   support = placed[..at].first_where(lower => own.rests_on(lower))
-  surface = if support is some(book) { book.span() } else { tabletop }
+  surface = support?.span() else tabletop
   (weight, moment) = weight_and_moment(placed, at)
-  Balance { own, weight, moment, contact: own.span().shared_with(surface), support }
+  to_left = moment - surface.left * weight
+  to_right = surface.right * weight - moment
+
+  // The table's left end is against the wall, so nothing can tip over that.
+  (side, pivot, spare_torque) = if support is not none and to_left < to_right {
+    (Side.left, surface.left, to_left)
+  } else {
+    (Side.right, surface.right, to_right)
+  }
+
+  Balance { own, support, weight, moment, side, pivot, spare_torque }
 }
 
 fn weight_and_moment(placed: [Placement], at: Size) -> (Int, Int) {
   require at < placed.size
-  claim result.0 > 0
+  claim result.0 > 0 and result.1 >= left_wall * result.0
   claim every point: Int { torque(placed, at, point) == result.1 - point * result.0 }
 
   var load = List<Size>(), weight = 0, moment = 0
   for index, upper in placed {
     invariant weight >= 0 and (index <= at or weight > 0)
+    invariant moment >= left_wall * weight
     invariant every lower in load { lower < index and bears(placed, at, lower) }
     invariant every lower in 0..index {
       if bears(placed, at, lower) { load.has(lower) }
@@ -120,15 +128,4 @@ fn weight_and_moment(placed: [Placement], at: Size) -> (Int, Int) {
   }
 
   (weight, moment)
-}
-
-// The margin is measured from the tipping point, and the other end of the contact is no nearer.
-pub proof fn margin_is_true(placed: List<Placement>, at: Size, balance: Balance) {
-  require at < placed.size and touching(placed, at) is not none
-  require balance == balance_of(placed, at)
-  claim balance.spare_torque()
-    == min(torque(placed, at, balance.contact.left), -torque(placed, at, balance.contact.right))
-  claim torque(placed, at, balance.pivot())
-    == if balance.side() is :left { balance.spare_torque() } else { -balance.spare_torque() }
-  claim stands(placed, at) == not balance.tips()
 }

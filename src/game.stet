@@ -98,7 +98,7 @@ fn Game.refusal(self, piece: Piece, reason: Refusal) -> Text {
   :tips(outcome) = reason else return wrapped(explanation)
   tipping = report.highest_tipping(outcome)
   paragraphs([
-    @view(outcome, Pivot { position: tipping.pivot(), row: tipping.own.row }),
+    @view(outcome, Pivot { position: tipping.pivot, row: tipping.own.row }),
     wrapped("{explanation} The ^ marks the tipping point."),
     "You snatch the {piece.title} back, and the stack is as it was.",
   ])

@@ -1,4 +1,4 @@
-// Things that must never happen to a stack, stated without the notions of load and contact that
+// Things that must never happen to a stack, stated without the notions of load and support that
 // the rules use. If the rules forgot a weight or counted one twice, these would fail.
 import ./balance { bears, stands, torque, torque_from }
 import ./legality { is_legal }

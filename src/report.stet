@@ -2,7 +2,7 @@
 import unicode
 import ./balance { Balance }
 import ./pieces { Piece }
-import ./room { left_wall, right_wall, tabletop }
+import ./room { left_wall, right_wall }
 import ./stack { Refusal }
 
 // Lists the stack from the top down, and then the pieces that are still in hand.
@@ -32,8 +32,8 @@ fn balance_cells(balance: Balance) -> List<Text> {
     if balance.support is some(book) { book.piece.letter() } else { "table" },
     "{balance.weight} oz",
     fraction(balance.moment, balance.weight),
-    fraction(balance.spare_torque(), balance.weight),
-    "{balance.side().name} at {balance.pivot()}",
+    fraction(balance.spare_torque, balance.weight),
+    "{balance.side.name} at {balance.pivot}",
   ]
 }
 
@@ -56,29 +56,25 @@ pub fn weakest(balances: [Balance]) -> Balance? {
 
   var least = try balances.first()
   for each in balances {
-    if each.spare_torque() * least.weight < least.spare_torque() * each.weight { least = each }
+    if each.spare_torque * least.weight < least.spare_torque * each.weight { least = each }
   }
 
   least
 }
 
 pub fn closest_call(balance: Balance) -> Text {
-  spare = balance.spare_torque()
+  spare = balance.spare_torque
   margin = if spare == 0 { "nothing" } else { "{fraction(spare, balance.weight)} in" }
   "Closest to tipping: the {balance.own.piece.title}, {tipping_point(balance)}, with {margin} to spare."
 }
 
 fn tipping_point(balance: Balance) -> Text {
-  side = balance.side().name
-  pivot = balance.pivot()
   place = match balance.support {
-    none if pivot == tabletop.right => "the table's edge"
-    some(book) if pivot == book.span().left or pivot == book.span().right =>
-      "the end of the {book.piece.title}"
-    else => "its own end"
+    none => "the table's edge"
+    some(book) => "the end of the {book.piece.title}"
   }
 
-  "to the {side} over {place} (at {pivot})"
+  "to the {balance.side.name} over {place} (at {balance.pivot})"
 }
 
 // A placement can tip several of the books below it. The game names the highest of them.
@@ -90,7 +86,7 @@ fn tip(balance: Balance) -> Text {
   piece = balance.own.piece
   subject = if balance.weight == piece.weight { "Its" } else { "With its load, its" }
   center = fraction(balance.moment, balance.weight)
-  excess = fraction(-balance.spare_torque(), balance.weight)
+  excess = fraction(-balance.spare_torque, balance.weight)
   "The {piece.title} would tip {tipping_point(balance)}. "
     + "{subject} center of weight would be at {center}, which is {excess} in too far."
 }

@@ -13,10 +13,6 @@ pub const tabletop = Span { left: left_wall, right: 0 }
 // Spans that only meet at their ends don't overlap.
 pub fn Span.overlaps(self, other: Span) -> Bool { @left < other.right and other.left < @right }
 
-pub fn Span.shared_with(self, other: Span) -> Span {
-  Span { left: max(@left, other.left), right: min(@right, other.right) }
-}
-
 pub table Fixture | title: Str {
   shelf           | "a shelf"
   shade           | "a lamp's shade"

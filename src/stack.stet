@@ -1,5 +1,5 @@
 // A stack, which can only be built by legal placements.
-import ./balance { Balance, balances, margin_is_true, stands, touching }
+import ./balance { Balance, balances, stands, surface_under }
 import ./legality { all_stand, has_one_support, is_available, is_clear, is_legal }
 import ./pieces { Piece }
 import ./placement { Placement }
@@ -106,17 +106,13 @@ fn Stack.check_balance(self, next: Placement) {
 
   trial = @placed + [next]
   proof every_stage_stands(self, @placed.size)
-  prove every at in 0..@placed.size { touching(trial, at) is not none } by {
+  prove every at in 0..@placed.size { surface_under(trial, at) is not none } by {
     prove stands(@placed, at)
     prove trial[..at] == @placed[..at]
   }
 
   prove trial[..@placed.size] == @placed
   outcome = balances(trial)
-  prove every at, each in outcome { stands(trial, at) == not each.tips() } by {
-    margin_is_true(trial, at, each)
-  }
-
   if outcome.any(each => each.tips()) { fail Refusal.tips(outcome) }
 }
 

@@ -9,7 +9,7 @@ test "a center of weight exactly over the edge stands, and one just past it tips
   var stack = Stack.new([:novel, :hymnal, :pamphlet], [])
   stack.put(:novel, -1, 0)
   stack.put(:teacup, 3, 1)
-  expect stack.balances().map(each => each.spare_torque()) == [0, 0]
+  expect stack.balances().map(each => each.spare_torque) == [0, 0]
 
   stack = Stack.new([:dictionary, :pamphlet], [])
   stack.put(:dictionary, 0, 0)
@@ -69,7 +69,7 @@ test "a piece rests on exactly one support" {
 }
 
 // A model of the spec's words, which shares no code with the stack. It sees a piece as the
-// inch-wide cells that it fills, and asks about the whole support and not the contact.
+// inch-wide cells that it fills.
 fn cells(placement: Placement) -> List<Int> {
   List.filled_by(placement.piece.length, at => placement.middle - placement.piece.length / 2 + at)
 }
