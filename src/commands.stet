@@ -7,6 +7,7 @@ pub type Command =
   | place(Move)
   | undo
   | restart
+  | hint
   | look
   | list_puzzles
   | open(puzzles.Number)
@@ -39,6 +40,7 @@ pub fn parse(line: Str) -> Command {
     [] | ["look"] => :look
     ["undo"] | ["u"] => :undo
     ["restart"] => :restart
+    ["hint"] => :hint
     ["puzzles"] | ["puzzle"] => :list_puzzles
     ["puzzle", number] => :open(parse_puzzle(number))
     ["next"] => :next

@@ -3,6 +3,7 @@ import unicode
 import unicode/wrapping
 import ./balance { Balance }
 import ./commands { Command, Move }
+import ./hints
 import ./picture { Pivot }
 import ./pieces { Piece }
 import ./placement { Placement }
@@ -29,6 +30,7 @@ const help = """
   t 9               set the teacup down with its middle at 9
   undo, u           take back the latest piece
   restart           clear the table
+  hint              suggest a placement
   look              draw the stack again
   puzzles           list the puzzles
   puzzle 4, next    go to another puzzle
@@ -58,6 +60,7 @@ pub fn Game.respond(edit self, command: Command) -> Text {
     :place(move) => @place(move)
     :undo => @undo()
     :restart => @open(@number)
+    :hint => @hint()
     :look => @briefing()
     :list_puzzles => @puzzle_list()
     :open(number) => @open(number)
@@ -107,6 +110,11 @@ fn Game.refusal(self, piece: Piece, reason: Refusal) -> Text {
 fn Game.undo(edit self) -> Text {
   taken = @stack.undo() else return "There's nothing to take back."
   paragraphs(["You take back the {taken.piece.title}.", @status()])
+}
+
+fn Game.hint(self) -> Text {
+  found = hints.hint(@puzzle(), @stack) else return "The tea is already there."
+  wrapped(found.advice())
 }
 
 fn Game.open(edit self, number: puzzles.Number) -> Text {

@@ -1,3 +1,4 @@
+import random
 import ./room
 
 // Plays commands that are separated by commas, and returns the answer to the last.
@@ -87,4 +88,28 @@ test "any move at any stage of a solution can be shown" {
 
     game.stack.place(next)
   }
+}
+
+test "a hint keeps what works, even if it isn't in the known solution" {
+  var game = Game.new(4)
+  expect game.play("hint") == `Try "folio 0 on table".`
+  expect game.play("f 0, m -7, hint") == `Try "atlas 7 on folio".`
+  expect game.play("undo, m -3, hint").contains("Take back 1 piece,")
+  expect game.play("undo, m -6, a 7, t 14, hint") == "The tea is already there."
+}
+
+test "doing as the hints say wins from any stack" (number: puzzles.Number, seed: u64) {
+  var game = Game.new(number), rng = random.new(seed)
+  offered = game.stack.books + [Piece.teacup]
+  for _ in 0..rng.below(40) {
+    _ = game.play("{offered[rng.below(offered.size)].name} {rng.below(20) - 10}")
+  }
+
+  for _ in offered {
+    found = hints.hint(game.puzzle(), game.stack) else break
+    for _ in 0..found.undos { _ = game.play("undo") }
+    _ = game.play(found.advice().split('"').list()[1])
+  }
+
+  expect game.solved.has(number)
 }
