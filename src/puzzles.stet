@@ -159,4 +159,23 @@ pub const all: List<Puzzle> = [
       put(:teacup, 19, 4),
     ],
   },
+  Puzzle {
+    title: "Closing Time",
+    story: "The doors are locked, and there's one cup left in the pot.",
+    books: [:atlas, :encyclopedia, :folio, :hymnal, :journal, :missal, :songbook],
+    obstacles: shelf(left_wall, -5, row: 3)
+      + hanging_lamp(4, row: 5)
+      + shelf(13, right_wall, row: 2),
+    target: 20,
+    solution: [
+      put(:atlas, -2, 0),
+      put(:encyclopedia, -9, 1),
+      put(:journal, 5, 1),
+      put(:missal, -1, 2),
+      put(:songbook, 7, 2),
+      put(:folio, 12, 3),
+      put(:hymnal, 5, 4),
+      put(:teacup, 20, 4),
+    ],
+  },
 ]
