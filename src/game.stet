@@ -56,6 +56,14 @@ pub fn Game.new(number: puzzles.Number) -> Game {
 pub fn Game.welcome(self) -> Text { paragraphs([introduction, @briefing()]) }
 
 pub fn Game.respond(edit self, command: Command) -> Text {
+  // A puzzle only comes to count as solved while its own stack has the teacup at its target.
+  claim every number in @solved {
+    (old @solved).has(number)
+      or (number == @number and any cup in @stack.placed {
+        cup.piece is :teacup and cup.middle >= puzzles.numbered(@number).target
+      })
+  }
+
   match command {
     :place(move) => @place(move)
     :undo => @undo()

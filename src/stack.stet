@@ -55,6 +55,8 @@ pub fn Stack.find(self, piece: Piece) -> Placement? {
 }
 
 pub fn Stack.balances(self) -> List<Balance> {
+  claim every each in result { not each.tips() }
+
   proof every_stage_stands(self, @placed.size)
   balances(@placed)
 }
