@@ -16,3 +16,21 @@
 4. I can use only the puzzle's books, and each of them once.
 5. The margins and tipping points that I'm shown are the true ones.
 6. Every target can be reached by a legal building order, and I win only by reaching it.
+
+## Other rules
+- Books are uniform and equally thick, and a piece's middle goes on a whole inch.
+- The room has walls at -14 and 24, so that the picture fits in 80 columns. The table runs from the
+  left wall to 0, and several books may lie on it.
+- A margin runs to the nearer end of the book below, or to the right end in a tie. For a book on the
+  table it always runs to the edge.
+- Pieces may touch each other's ends, and lamps, shelves and walls, but none of those holds a piece
+  up or down.
+- A piece lands on the highest one below it, passing any lamp or shelf on the way. `on BOOK` or
+  `on table` slides it in lower down, unless it would touch the underside of another piece.
+- The teacup goes on a book, and carries nothing. It may be set down short of the target.
+- If a placement would tip several books, the message names the highest, and the table shows a
+  negative margin for each.
+- A hint finishes the player's stack with the rest of one stored solution. It may advise taking
+  back pieces that some other solution could have used.
+- Opening a puzzle clears the table. Any puzzle can be opened at any time, and nothing is saved.
+- A blank line draws the stack again, and the end of the input ends the game.
