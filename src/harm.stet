@@ -39,18 +39,6 @@ pub proof fn nothing_rests_on_two(stack: Stack, upper: Size, first: Size, second
   require stack.placed[upper].rests_on(stack.placed[first])
   require stack.placed[upper].rests_on(stack.placed[second])
   claim first == second
-
-  placed = stack.placed
-  prove first < upper by {
-    prove if upper < first { placed[..first][upper] == placed[upper] }
-  }
-
-  prove second < upper by {
-    prove if upper < second { placed[..second][upper] == placed[upper] }
-  }
-
-  prove is_legal(stack.books, stack.obstacles, placed[..upper], placed[upper])
-  prove placed[..upper][first] == placed[first] and placed[..upper][second] == placed[second]
 }
 
 // The torque of one piece about the table's edge.

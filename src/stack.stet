@@ -1,5 +1,5 @@
 // A stack, which can only be built by legal placements.
-import ./balance { Balance, balances, stands, surface_under }
+import ./balance { Balance, balances }
 import ./legality { all_stand, has_one_support, is_available, is_clear, is_legal }
 import ./pieces { Piece }
 import ./placement { Placement }
@@ -106,23 +106,11 @@ fn Stack.check_balance(self, next: Placement) {
   proved require has_one_support(@placed, next)
   claim succeeds == all_stand(@placed + [next])
 
-  trial = @placed + [next]
-  proof every_stage_stands(self, @placed.size)
-  prove every at in 0..@placed.size { surface_under(trial, at) is not none } by {
-    prove stands(@placed, at)
-    prove trial[..at] == @placed[..at]
-  }
-
-  prove trial[..@placed.size] == @placed
-  outcome = balances(trial)
+  outcome = balances(@placed + [next])
   if outcome.any(each => each.tips()) { fail Refusal.tips(outcome) }
 }
 
 pub proof fn every_stage_stands(stack: Stack, count: Size) {
   require count <= stack.placed.size
   claim all_stand(stack.placed[..count])
-
-  if count > 0 {
-    prove stack.placed[..count] == stack.placed[..count - 1] + [stack.placed[count - 1]]
-  }
 }
