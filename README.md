@@ -25,11 +25,11 @@ needs its counterweight first. Go on with `missal -6`, `atlas 7` and `teacup 14`
 +-'-+-'-+-'-+-'-+-'-+-'-+-'-+-'-+-'-+-'-+-'-+-'-+-'-+-'-+-'-+-'-+-'-+-'-+-'-+
    -12 -10 -8  -6  -4  -2   0   2   4   6   8  10  12  14  16  18  20  22  24
 
-        in  oz  at  on     with load  center  margin  would tip
-Teacup   2   4  14  A           4 oz      14       0  right at 14
-Missal   6  40  -6  F          40 oz      -6       2  left at -8
-Atlas   14  24   7  F          28 oz       8       0  right at 8
-Folio   16  20   0  table      88 oz   -2/11    2/11  right at 0
+        in  oz  at  on     total  center  margin  would tip
+Teacup   2   4  14  A          4      14       0  right at 14
+Missal   6  40  -6  F         40      -6       2  left at -8
+Atlas   14  24   7  F         28       8       0  right at 8
+Folio   16  20   0  table     88   -2/11    2/11  right at 0
 
 Closest to tipping: the Atlas, to the right over the end of the Folio (at 8),
 with nothing to spare.
@@ -37,8 +37,9 @@ with nothing to spare.
 Solved! The tea stands 14 inches past the table's edge. Type next for another.
 ```
 
-`center` is the center of weight of a piece and all that it carries, and `margin` is how far that is
-from the point where it would tip. `help` lists the other commands, such as `undo` and `hint`.
+`total` is the weight of a piece and all that it carries, `center` is their center of weight, and
+`margin` is how far that is from the point where it would tip. `help` lists the other commands, such
+as `undo` and `hint`.
 
 ## What's proved
 - The stack stands after every placement and every undo, by exact arithmetic. Taken as a whole, it

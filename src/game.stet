@@ -38,10 +38,12 @@ const help = """
 
   Each piece rests on one book or the table, and a book may carry several. It
   stands if the center of weight of it and its load is over its support, and
-  exactly on the end will do. Its margin is how many inches that center is from
-  the point where it would tip. The stack has to stand after every placement.
+  exactly on the end will do. The stack has to stand after every placement.
   You may touch lamps, shelves and walls, but they hold nothing up or down.
-  Books are drawn by weight: [--light--] [==middling==] [##heavy##].
+
+  Books are drawn by weight: [--light--] [==middling==] [##heavy##]. Under the
+  picture, "total" is the ounces of a piece and its load, "center" is their
+  center of weight, and "margin" is the inches from there to the tipping point.
   """
 
 pub type Game { number: puzzles.Number, stack: Stack, solved: Set<Int> }

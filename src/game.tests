@@ -76,6 +76,11 @@ test "any play gets answers that fit in 80 columns" (
   }
 }
 
+test "a long title and long fractions fit in 80 columns" {
+  var game = Game.new(12)
+  expect game.play("h -6, a -5, t -10, e 0").lines().all(line => line.size < 80)
+}
+
 test "any move at any stage of a solution can be shown" {
   var game = Game.new(each(1..=puzzles.count))
   for next in copy game.puzzle().solution {

@@ -5,10 +5,11 @@ import ./pieces { Piece }
 import ./room { left_wall, right_wall }
 import ./stack { Refusal }
 
-// Lists the stack from the top down, and then the pieces that are still in hand.
+// Lists the stack from the top down, and then the pieces that are still in hand. With the longest
+// title and the longest fractions, the table just fits in 79 columns.
 pub fn margins(books: [Piece], balances: [Balance]) -> Text {
   var rows: List<List<Text>> = [
-    ["", "in", "oz", "at", "on", "with load", "center", "margin", "would tip"],
+    ["", "in", "oz", "at", "on", "total", "center", "margin", "would tip"],
   ]
   for balance in balances.sorted_by(each => (-each.own.row, each.own.middle)) {
     rows.push(piece_cells(balance.own.piece) + balance_cells(balance))
@@ -16,7 +17,7 @@ pub fn margins(books: [Piece], balances: [Balance]) -> Text {
 
   for piece in books + [Piece.teacup] {
     if not balances.any(each => each.own.piece == piece) {
-      rows.push(piece_cells(piece) + ["", "(in hand)"])
+      rows.push(piece_cells(piece) + ["", "hand"])
     }
   }
 
@@ -30,7 +31,7 @@ fn balance_cells(balance: Balance) -> List<Text> {
   [
     "{balance.own.middle}",
     if balance.support is some(book) { book.piece.letter() } else { "table" },
-    "{balance.weight} oz",
+    "{balance.weight}",
     fraction(balance.moment, balance.weight),
     fraction(balance.spare_torque, balance.weight),
     "{balance.side.name} at {balance.pivot}",

@@ -30,11 +30,11 @@ test "a fraction reads back as the same number" (numerator: i16, weight: u8) {
 test "the table has each margin and tipping point, and what's still in hand" {
   built = seesaw(3)
   expect margins(built.books, built.balances()) == """
-            in  oz  at  on         with load  center  margin  would tip
-    Missal   6  40  -6  F              40 oz      -6       2  left at -8
-    Atlas   14  24   7  F              24 oz       7       1  right at 8
-    Folio   16  20   0  table          84 oz    -6/7     6/7  right at 0
-    Teacup   2   4      (in hand)
+            in  oz  at  on     total  center  margin  would tip
+    Missal   6  40  -6  F         40      -6       2  left at -8
+    Atlas   14  24   7  F         24       7       1  right at 8
+    Folio   16  20   0  table     84    -6/7     6/7  right at 0
+    Teacup   2   4      hand
     """
 }
 
