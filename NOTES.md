@@ -26,7 +26,8 @@
 - Pieces may touch each other's ends, and lamps, shelves and walls, but none of those holds a piece
   up or down.
 - A piece lands on the highest one below it, passing any lamp or shelf on the way. `on BOOK` or
-  `on table` slides it in lower down, unless it would touch the underside of another piece.
+  `on table` slides it in lower down, unless it would touch the underside of another piece. A piece
+  that's sent `on BOOK` and would miss that book is refused, even if another could hold it there.
 - The teacup goes on a book, and carries nothing. It may be set down short of the target.
 - If a placement would tip several books, the message names the highest, and the table shows a
   negative margin for each.

@@ -1,4 +1,5 @@
 // Reads a line that the player typed.
+import ./moves { Move, Support }
 import ./pieces { Piece }
 import ./puzzles
 import ./room { Position, left_wall, right_wall }
@@ -14,11 +15,6 @@ pub type Command =
   | next
   | help
   | quit
-
-pub data Move { piece: Piece, middle: Position, onto: Support }
-
-// `highest` is whatever the piece meets first as it's lowered.
-pub type Support = highest | tabletop | book(Piece)
 
 pub type Mistake = unknown_command | unknown_piece | bad_position | bad_support | bad_puzzle
 

@@ -2,8 +2,9 @@
 import unicode
 import unicode/wrapping
 import ./balance { Balance }
-import ./commands { Command, Move }
+import ./commands { Command }
 import ./hints
+import ./moves { Move }
 import ./picture { Pivot }
 import ./pieces { Piece }
 import ./placement { Placement }
@@ -83,27 +84,9 @@ pub fn Game.respond(edit self, command: Command) -> Text {
 fn Game.puzzle(self) -> Puzzle { puzzles.numbered(@number) }
 
 fn Game.place(edit self, move: Move) -> Text {
-  row = match move.onto {
-    :highest => landing_row(@stack.placed, move)
-    :tabletop => 0
-    :book(piece) => {
-      lower = @stack.find(piece) else return "The {piece.title} isn't in the stack."
-      lower.row + 1
-    }
-  }
-
-  @stack.place(Placement { piece: move.piece, middle: move.middle, row }) catch reason {
-    return @refusal(move.piece, reason)
-  }
-
+  @stack.place(move.placement(@stack)) catch reason { return @refusal(move.piece, reason) }
   if @puzzle().is_solved_by(@stack) { @solved.add(@number) }
   @status()
-}
-
-// The row where a piece stops if it's lowered from above. Lamps and shelves are steered around.
-fn landing_row(placed: [Placement], move: Move) -> Int {
-  shadow = Placement { piece: move.piece, middle: move.middle, row: 0 }
-  placed.filter(lower => lower.overlaps(shadow)).map(lower => lower.row + 1).max() else 0
 }
 
 fn Game.refusal(self, piece: Piece, reason: Refusal) -> Text {

@@ -35,6 +35,17 @@ test "a book lands on top, unless it's slid in underneath" {
   expect game.stack.find(:novel)?.row == 3
 }
 
+test "a piece that's sent on a book rests on that book, or is refused" {
+  var game = Game.new(4)
+  before = game.play("f 0, m -6, a 7, look")
+  expect game.play("t 14 on m") == "The Teacup would miss the Missal."
+  expect game.play("t -2 on m") == "The Teacup would miss the Missal."  // Only their ends meet.
+  expect game.play("m 14 on m").starts_with("The Missal is already in the stack.")
+  expect game.play("j 14 on m") == "The Journal is out on loan for this puzzle."
+  expect game.play("look") == before and game.solved.is_empty()
+  expect game.play("t 14 on a").contains("Solved!")
+}
+
 test "each refusal says why" {
   var game = Game.new(6)
   expect game.play("undo") == "There's nothing to take back."

@@ -101,6 +101,8 @@ pub fn refusal(piece: Piece, reason: Refusal) -> Text {
     :hits_fixture(fixture) => "{name} would hit {fixture.title}."
     :hits_piece(other) => "{name} would hit the {other.title}."
     :unsupported => "{name} would have no book or table under it."
+    :support_absent(lower) => "The {lower.title} isn't in the stack."
+    :misses(lower) => "{name} would miss the {lower.title}."
     :bridges(first, second) => "{name} would rest on both the {first.title} and the {second.title}."
     :props_up(upper) => "{name} would be a second support for the {upper.title}."
     :on_teacup => "Nothing goes on top of the tea."

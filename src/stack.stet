@@ -20,6 +20,8 @@ pub type Refusal =
   | hits_fixture(Fixture)
   | hits_piece(Piece)
   | unsupported
+  | support_absent(Piece)
+  | misses(Piece)
   | bridges(Piece, Piece)
   | props_up(Piece)
   | on_teacup
@@ -61,7 +63,7 @@ pub fn Stack.balances(self) -> List<Balance> {
   balances(@placed)
 }
 
-fn Stack.check_available(self, piece: Piece) {
+pub fn Stack.check_available(self, piece: Piece) {
   claim succeeds == is_available(@books, @placed, piece)
 
   if piece is not :teacup and not @books.has(piece) { fail Refusal.not_offered }
