@@ -9,9 +9,30 @@ pub data Move { piece: Piece, middle: Position, onto: Support }
 // `highest` is whatever the piece meets first as it's lowered.
 pub type Support = highest | tabletop | book(Piece)
 
+// Whether `next` is what the move asks for: that piece, with its middle there, on that support.
+pub spec fn asks_for(move: Move, placed: [Placement], next: Placement) -> Bool {
+  next.piece == move.piece and next.middle == move.middle and match move.onto {
+    :highest => is_lowered(placed, next)
+    :tabletop => next.row == 0
+    :book(piece) => any lower in placed { lower.piece == piece and next.rests_on(lower) }
+  }
+}
+
+// A lowered piece passes through no other on its way down, and doesn't stop in midair.
+pub spec fn is_lowered(placed: [Placement], next: Placement) -> Bool {
+  (every other in placed {
+    if next.overlaps(other) { other.row < next.row }
+  }) and (next.row == 0 or any lower in placed { next.rests_on(lower) })
+}
+
 // Fails if the piece can't rest on the book that the move names. Whether the placement is legal is
 // for the stack to say.
 pub fn Move.placement(self, stack: Stack) -> Placement {
+  claim if succeeds { asks_for(self, stack.placed, result) }
+  claim every next: Placement {
+    if asks_for(self, stack.placed, next) { succeeds and result == next }
+  }
+
   match @onto {
     :highest => @in_row(@landing_row(stack.placed))
     :tabletop => @in_row(0)
