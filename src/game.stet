@@ -4,7 +4,8 @@ import unicode/wrapping
 import ./balance { Balance }
 import ./commands { Command }
 import ./hints
-import ./moves { Move }
+import ./legality { is_legal }
+import ./moves { Move, asks_for }
 import ./picture { Pivot }
 import ./pieces { Piece }
 import ./placement { Placement }
@@ -53,12 +54,47 @@ pub type Game { number: puzzles.Number, stack: Stack, solved: Set<Int> }
   claim @stack.obstacles == puzzles.numbered(@number).obstacles
 
 pub fn Game.new(number: puzzles.Number) -> Game {
+  claim result.is_at_start_of(number) and result.solved.size == 0
+
   Game { number, stack: puzzles.numbered(number).empty_stack(), solved: Set() }
 }
 
 pub fn Game.welcome(self) -> Text { paragraphs([introduction, @briefing()]) }
 
 pub fn Game.respond(edit self, command: Command) -> Text {
+  // A legal move is made, and any other leaves the game as it was.
+  claim if command is :place(move) {
+    every next: Placement {
+      if (old self).allows(move, next) { @stack.placed == old @stack.placed + [next] }
+    }
+  }
+
+  claim if command is :place(move) {
+    identical(self, old self)
+      or (@number == old @number
+        and @stack.placed.last() is some(next)
+        and (old self).allows(move, next))
+  }
+
+  // Undo takes back the latest piece, if there is one, and no other.
+  claim if command is :undo {
+    @number == old @number
+      and @stack.placed == (old @stack.placed)[..max(old @stack.placed.size - 1, 0)]
+  }
+
+  // Opening a puzzle clears the table.
+  claim if command is :restart { @is_at_start_of(old @number) }
+  claim if command is :open(number) { @is_at_start_of(number) }
+  claim if command is :next {
+    if old @number < puzzles.count {
+      @is_at_start_of(old @number + 1)
+    } else {
+      identical(self, old self)
+    }
+  }
+
+  claim if command is :hint | :look | :list_puzzles | :help | :quit { identical(self, old self) }
+
   // A puzzle only comes to count as solved while its own stack has the teacup at its target.
   claim every number in @solved {
     (old @solved).has(number)
@@ -79,6 +115,17 @@ pub fn Game.respond(edit self, command: Command) -> Text {
     :help => help
     :quit => "Back to work, with {@solved.size} of {puzzles.count} puzzles solved."
   }
+}
+
+// Whether `next` is what the move asks for, and is legal in this puzzle as the stack stands.
+pub spec fn Game.allows(self, move: Move, next: Placement) -> Bool {
+  puzzle = puzzles.numbered(@number)
+  asks_for(move, @stack.placed, next)
+    and is_legal(puzzle.books, puzzle.obstacles, @stack.placed, next)
+}
+
+pub spec fn Game.is_at_start_of(self, number: Int) -> Bool {
+  @number == number and @stack.placed.size == 0
 }
 
 fn Game.puzzle(self) -> Puzzle { puzzles.numbered(@number) }
