@@ -48,10 +48,11 @@ const help = """
   center of weight, and "margin" is the inches from there to the tipping point.
   """
 
-pub type Game { number: puzzles.Number, stack: Stack, solved: Set<Int> }
+pub type Game { number: puzzles.Number, stack: Stack, solved: Set<puzzles.Number> }
   // The stack is always built from this puzzle's books, among this puzzle's obstacles.
   claim @stack.books == puzzles.numbered(@number).books
   claim @stack.obstacles == puzzles.numbered(@number).obstacles
+  claim if @is_won() { @solved.has(@number) }
 
 pub fn Game.new(number: puzzles.Number) -> Game {
   claim result.is_at_start_of(number) and result.solved.size == 0
@@ -95,12 +96,15 @@ pub fn Game.respond(edit self, command: Command) -> Text {
 
   claim if command is :hint | :look | :list_puzzles | :help | :quit { identical(self, old self) }
 
-  // A puzzle only comes to count as solved while its own stack has the teacup at its target.
-  claim every number in @solved {
-    (old @solved).has(number)
-      or (number == @number and any cup in @stack.placed {
-        cup.piece is :teacup and cup.middle >= puzzles.numbered(@number).target
-      })
+  // A puzzle comes to count as solved just when its own stack has the teacup at its target, and it
+  // stays solved.
+  claim every number: puzzles.Number {
+    @solved.has(number) == ((old @solved).has(number) or (number == @number and @is_won()))
+  }
+
+  // Each answer that shows a winning stack says so, with the distance that was reached.
+  claim if command is :look | :undo or @stack.placed.size > old @stack.placed.size {
+    @announces_any_win(result)
   }
 
   match command {
@@ -128,11 +132,28 @@ pub spec fn Game.is_at_start_of(self, number: Int) -> Bool {
   @number == number and @stack.placed.size == 0
 }
 
+pub spec fn Game.is_won(self) -> Bool {
+  any cup in @stack.placed { @is_won_by(cup) }
+}
+
+pub spec fn Game.is_won_by(self, cup: Placement) -> Bool {
+  cup.piece is :teacup and cup.middle >= puzzles.numbered(@number).target
+}
+
+pub spec fn Game.announces_any_win(self, answer: [u8]) -> Bool {
+  every cup in @stack.placed {
+    if @is_won_by(cup) {
+      answer.contains("Solved! The tea stands {cup.middle} inches past")
+    }
+  }
+}
+
 fn Game.puzzle(self) -> Puzzle { puzzles.numbered(@number) }
 
 fn Game.place(edit self, move: Move) -> Text {
+  puzzle = @puzzle()
   @stack.place(move.placement(@stack)) catch reason { return @refusal(move.piece, reason) }
-  if @puzzle().is_solved_by(@stack) { @solved.add(@number) }
+  if puzzle.is_solved_by(@stack) { @solved.add(@number) }
   @status()
 }
 
@@ -180,10 +201,12 @@ fn Game.briefing(self) -> Text {
 }
 
 fn Game.status(self) -> Text {
+  claim @announces_any_win(result)
+
   balances = @stack.balances()
   var parts: List<Text> = [@view(balances)]
   if report.weakest(balances) is some(weakest) { parts.push(wrapped(report.closest_call(weakest))) }
-  if @stack.find(:teacup) is some(cup) { parts.push(wrapped(@verdict(cup))) }
+  if @stack.find(:teacup) is some(cup) { parts.push(@verdict(cup)) }
   paragraphs(parts)
 }
 
@@ -195,15 +218,22 @@ fn Game.view(self, balances: [Balance], pivot: Pivot? = none) -> Text {
 }
 
 fn Game.verdict(self, cup: Placement) -> Text {
-  if not @puzzle().is_solved_by(@stack) {
-    shortfall = (@puzzle().target - cup.middle).with_noun("inch", "inches")
-    return "The tea is safe, but {shortfall} short of the goal. Type undo to try again."
-  }
+  proved require @stack.placed.has(cup) and cup.piece is :teacup
+
+  if cup.middle >= @puzzle().target { return @congratulations(cup) }
+  shortfall = (@puzzle().target - cup.middle).with_noun("inch", "inches")
+  "The tea is safe, but {shortfall} short of the goal. Type undo to try again."
+}
+
+// This is the one place that says "Solved!". Its lines are broken by hand, since a proof can't tell
+// what `wrapped` would make of them.
+fn Game.congratulations(self, cup: Placement) -> Text {
+  proved require @stack.placed.has(cup) and @is_won_by(cup)
 
   onward = if @solved.size == puzzles.count {
-    "That's every puzzle. The tea, of course, has gone cold."
+    "That's every puzzle.\nThe tea, of course, has gone cold."
   } else if @number == puzzles.count {
-    "Type puzzles to see what's left."
+    "Type puzzles to see\nwhat's left."
   } else {
     "Type next for another."
   }

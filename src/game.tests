@@ -72,8 +72,17 @@ test "the whole game can be won" {
     _ = game.play("next")
   }
 
-  expect answer.contains("gone cold")
+  expect answer.contains("gone cold") and answer.lines().all(line => line.size < 80)
   expect game.play("next").starts_with("This is the last one.")
+}
+
+test "winning the last puzzle isn't winning them all" {
+  var game = Game.new(puzzles.count), answer = ""
+  for next in copy game.puzzle().solution { answer = game.play("{next.piece.name} {next.middle}") }
+  expect answer.ends_with("past the table's edge. Type puzzles to see\nwhat's left.")
+  expect game.play("puzzles").lines().map(line => line.ends_with("solved"))
+    == List.filled_by(puzzles.count, at => at + 1 == puzzles.count)
+  expect game.play("quit") == "Back to work, with 1 of 12 puzzles solved."
 }
 
 test "any play gets answers that fit in 80 columns" (
