@@ -55,34 +55,51 @@ pub data Balance {
 
 pub fn Balance.tips(self) -> Bool { @spare_torque < 0 }
 
+// Whether all that a balance says of a piece is true.
+pub spec fn is_balance_of(placed: [Placement], at: Int, balance: Balance) -> Bool {
+  own = placed.get(at) else return false
+  surface = surface_under(placed, at) else return false
+  Balance { support, weight, moment, side, pivot, spare_torque, .. } = balance
+
+  // moment / weight is the true center of weight.
+  has_center = weight > 0
+    and every point: Int { torque(placed, at, point) == moment - point * weight }
+
+  // The margin runs from there to the pivot, which is an end of the support.
+  has_margin = balance.tips() == not stands(placed, at)
+    and torque(placed, at, pivot) == (if side is :left { spare_torque } else { -spare_torque })
+    and pivot == if side is :left { surface.left } else { surface.right }
+
+  // That's the table's edge, or else the nearer end of the book below, and the right one in a tie.
+  to_left = torque(placed, at, surface.left)
+  to_right = -torque(placed, at, surface.right)
+  has_support = match support {
+    none => own.row == 0 and side is :right and pivot == 0
+    some(book) => placed.has(book)
+      and own.rests_on(book)
+      and surface == book.span()
+      and spare_torque == min(to_left, to_right)
+      and (side is :left) == (to_left < to_right)
+  }
+
+  balance.own == own and has_center and has_margin and has_support
+}
+
+// Whether there's one balance for each piece, in order, and it's that piece's own.
+pub spec fn are_balances_of(placed: [Placement], listed: [Balance]) -> Bool {
+  listed.size == placed.size and every at, balance in listed { is_balance_of(placed, at, balance) }
+}
+
 pub fn balances(placed: [Placement]) -> List<Balance> {
   proved require every at in 0..placed.size { surface_under(placed, at) is not none }
-  claim result.size == placed.size
-  claim every at, balance in result { balance == balance_of(placed, at) }
+  claim are_balances_of(placed, result)
 
   List.filled_by(placed.size, at => balance_of(placed, at))
 }
 
 pub fn balance_of(placed: [Placement], at: Size) -> Balance {
   proved require at < placed.size and surface_under(placed, at) is not none
-  claim result.own == placed[at] and result.weight > 0
-  claim result.tips() == not stands(placed, at)
-
-  // moment / weight is the true center of weight, and the margin runs from there to the pivot.
-  claim every point: Int {
-    torque(placed, at, point) == result.moment - point * result.weight
-  }
-
-  claim torque(placed, at, result.pivot)
-    == if result.side is :left { result.spare_torque } else { -result.spare_torque }
-
-  // The pivot is the table's edge, or else the nearer end of the book below.
-  claim surface_under(placed, at) is some(surface)
-    and result.pivot == if result.side is :left { surface.left } else { surface.right }
-  claim if placed[at].row == 0 { result.pivot == 0 }
-  claim if placed[at].row > 0 and surface_under(placed, at) is some(surface) {
-    result.spare_torque == min(torque(placed, at, surface.left), -torque(placed, at, surface.right))
-  }
+  claim is_balance_of(placed, at, result)
 
   own = placed[at]
   support = placed[..at].first_where(lower => own.rests_on(lower))

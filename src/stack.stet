@@ -1,5 +1,5 @@
 // A stack, which can only be built by legal placements.
-import ./balance { Balance, balances }
+import ./balance { Balance, are_balances_of, balances }
 import ./legality { all_stand, has_one_support, is_available, is_clear, is_legal }
 import ./pieces { Piece }
 import ./placement { Placement }
@@ -28,6 +28,34 @@ pub type Refusal =
   | teacup_on_table
   | tips(List<Balance>)  // This holds the whole stack as it would have been.
 
+// Whether a refusal of `next` says what's really wrong with it.
+pub spec fn is_true_reason(stack: Stack, next: Placement, reason: Refusal) -> Bool {
+  placed = stack.placed
+  match reason {
+    :not_offered => next.piece is not :teacup and not stack.books.has(next.piece)
+    :already_placed => any other in placed { other.piece == next.piece }
+    :hits_wall => next.span().left < left_wall or next.span().right > right_wall
+    :hits_fixture(fixture) => any obstacle in stack.obstacles {
+      obstacle.fixture == fixture and obstacle.blocks(next.span(), next.row)
+    }
+    :hits_piece(piece) => any other in placed { other.piece == piece and next.collides_with(other) }
+    :unsupported => not (next.row == 0 and next.span().overlaps(tabletop))
+      and every lower in placed { not next.rests_on(lower) }
+    :bridges(first, second) =>
+      first != second and lies_on(placed, next, first) and lies_on(placed, next, second)
+    :props_up(piece) => any upper in placed { upper.piece == piece and upper.rests_on(next) }
+    :on_teacup => lies_on(placed, next, :teacup)
+    :teacup_on_table => next.piece is :teacup and next.row == 0
+    :tips(outcome) => are_balances_of(placed + [next], outcome)
+      and any each in outcome { each.tips() }
+    :support_absent(_) | :misses(_) => false  // These are faults of a move, and not of a placement.
+  }
+}
+
+pub spec fn lies_on(placed: [Placement], own: Placement, book: Piece) -> Bool {
+  any lower in placed { lower.piece == book and own.rests_on(lower) }
+}
+
 pub fn Stack.new(books: [Piece], obstacles: [Obstacle]) -> Stack {
   Stack { books, obstacles, placed: [] }
 }
@@ -36,6 +64,7 @@ pub fn Stack.place(edit self, next: Placement) {
   claim succeeds == is_legal(@books, @obstacles, old @placed, next)
   claim @placed == if succeeds { old @placed + [next] } else { old @placed }
   claim @books == old @books and @obstacles == old @obstacles
+  claim if fails Refusal(reason) { is_true_reason(self, next, reason) }
 
   @check_available(next.piece)
   @check_clear(next)
@@ -57,6 +86,7 @@ pub fn Stack.find(self, piece: Piece) -> Placement? {
 }
 
 pub fn Stack.balances(self) -> List<Balance> {
+  claim are_balances_of(@placed, result)
   claim every each in result { not each.tips() }
 
   proof every_stage_stands(self, @placed.size)
@@ -72,6 +102,7 @@ pub fn Stack.check_available(self, piece: Piece) {
 
 fn Stack.check_clear(self, next: Placement) {
   claim succeeds == is_clear(@obstacles, @placed, next)
+  claim if fails Refusal(reason) { is_true_reason(self, next, reason) }
 
   span = next.span()
   if span.left < left_wall or span.right > right_wall { fail Refusal.hits_wall }
@@ -86,6 +117,7 @@ fn Stack.check_clear(self, next: Placement) {
 
 fn Stack.check_support(self, next: Placement) {
   claim succeeds == has_one_support(@placed, next)
+  claim if fails Refusal(reason) { is_true_reason(self, next, reason) }
 
   if @placed.first_where(each => each.rests_on(next)) is some(upper) {
     fail Refusal.props_up(upper.piece)
@@ -107,6 +139,7 @@ fn Stack.check_support(self, next: Placement) {
 fn Stack.check_balance(self, next: Placement) {
   proved require has_one_support(@placed, next)
   claim succeeds == all_stand(@placed + [next])
+  claim if fails Refusal(reason) { is_true_reason(self, next, reason) }
 
   outcome = balances(@placed + [next])
   if outcome.any(each => each.tips()) { fail Refusal.tips(outcome) }
