@@ -51,12 +51,24 @@ fn fraction(numerator: Int, denominator: Int) -> Text {
   if whole == 0 { "{sign}{part}" } else { "{sign}{whole} {part}" }
 }
 
+// Compares the margins in inches, which are spare_torque / weight, without dividing.
+pub spec fn has_less_margin(first: Balance, second: Balance) -> Bool {
+  first.spare_torque * second.weight < second.spare_torque * first.weight
+}
+
 // The piece with the least margin. A tie goes to the one that was placed first.
 pub fn weakest(balances: [Balance]) -> Balance? {
+  proved require every each in balances { each.weight > 0 }
   claim (result is none) == balances.is_empty()
+  claim if result is some(found) {
+    balances.has(found) and every each in balances { not has_less_margin(each, found) }
+  }
 
   var least = try balances.first()
-  for each in balances {
+  for at, each in balances {
+    invariant balances.has(least)
+    invariant every earlier in balances[..at] { not has_less_margin(earlier, least) }
+
     if each.spare_torque * least.weight < least.spare_torque * each.weight { least = each }
   }
 
@@ -80,7 +92,13 @@ fn tipping_point(balance: Balance) -> Text {
 
 // A placement can tip several of the books below it. The game names the highest of them.
 pub fn highest_tipping(outcome: [Balance]) -> Balance {
-  outcome.last_where(each => each.tips()) else panic("a stack that tips has a piece that tips")
+  claim outcome.has(result) and result.tips()
+  claim every each in outcome {
+    if each.tips() { each.own.row <= result.own.row }
+  }
+
+  tipping = outcome.filter(each => each.tips())
+  tipping.max_by(each => each.own.row) else panic("a stack that tips has a piece that tips")
 }
 
 fn tip(balance: Balance) -> Text {

@@ -46,6 +46,10 @@ test "the closest call goes by inches, and not by torque" {
     == "Closest to tipping: the Folio, to the right over the table's edge (at 0), with 6/7 in to spare."
 }
 
+test "a tie for the closest call goes to the piece that was placed first" {
+  expect weakest(seesaw(4).balances())?.own.piece == :atlas  // The teacup has no margin either.
+}
+
 fn refusal_of(take built: Stack, next: Placement) -> Text {
   built.place(next) catch reason { return refusal(next.piece, reason) }
   "accepted"
