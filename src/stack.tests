@@ -1,4 +1,5 @@
 import random
+import ./model
 import ./room { Position }
 
 fn Stack.put(edit self, piece: Piece, middle: Position, row: Size) {
@@ -68,41 +69,6 @@ test "a piece rests on exactly one support" {
   expect stack.put(:pamphlet, -2, 2) fails :on_teacup
 }
 
-// A model of the spec's words, which shares no code with the stack. It sees a piece as the
-// inch-wide cells that it fills.
-fn cells(placement: Placement) -> List<Int> {
-  List.filled_by(placement.piece.length, at => placement.middle - placement.piece.length / 2 + at)
-}
-
-fn neighbors(all: [Placement], own: Placement, row: Int) -> List<Placement> {
-  all.filter(other => other.row == row and cells(other).any(cell => cells(own).has(cell)))
-}
-
-fn with_load(all: [Placement], own: Placement) -> List<Placement> {
-  neighbors(all, own, own.row + 1).flat_map(upper => with_load(all, upper)) + [own]
-}
-
-fn model_allows(all: [Placement], own: Placement) -> Bool {
-  if all.count(other => other.piece == own.piece) > 1 { return false }
-  if cells(own).any(cell => cell < -14 or cell >= 24) { return false }
-  if own.row == 2 and cells(own).any(cell => cell < -9) { return false }  // The test's shelf.
-  if neighbors(all, own, own.row).size > 1 { return false }
-
-  var left = -14, right = 0
-  if own.row > 0 {
-    [support] = neighbors(all, own, own.row - 1) else return false
-    if support.piece is :teacup { return false }
-    left = cells(support)[0]
-    right = left + support.piece.length
-  } else if own.piece is :teacup {
-    return false
-  }
-
-  weight = with_load(all, own).sum(each => each.piece.weight)
-  moment = with_load(all, own).sum(each => each.piece.weight * each.middle)
-  left * weight <= moment <= right * weight
-}
-
 test "the stack agrees with the model" (seed: u64) {
   var rng = random.new(seed), stack = Stack.new(Piece.all, room.shelf(-14, -9, 2))
   for _ in 0..100 {
@@ -112,15 +78,15 @@ test "the stack agrees with the model" (seed: u64) {
     row = near.map(lower => lower.row + 1) else 0
     next = Placement { piece: Piece.all[rng.below(Piece.all.size)], middle, row }
     all = stack.placed + [next]
-    is_allowed = all.all(own => model_allows(all, own))
+    is_allowed = all.all(own => model.fits(stack.obstacles, all, own))
+      and all.all(own => model.load_of(all, own).stands())
     stack.place(next) catch _ {}
     expect (stack.placed == all) == is_allowed
   }
 
   for balance in stack.balances() {
-    load = with_load(stack.placed, balance.own)
-    expect balance.weight == load.sum(each => each.piece.weight)
-    expect balance.moment == load.sum(each => each.piece.weight * each.middle)
-    expect balance.support == neighbors(stack.placed, balance.own, balance.own.row - 1).first()
+    load = model.load_of(stack.placed, balance.own)
+    expect balance.weight == load.weight and balance.moment == load.moment
+    expect balance.support == load.support
   }
 }

@@ -1,0 +1,222 @@
+// Types lines at the game, and checks all that it prints about the stack against the model.
+import random
+import ./commands
+import ./game { Game }
+import ./model { Load }
+import ./moves { Move, Support }
+import ./pieces { Piece }
+import ./placement { Placement }
+import ./puzzles { Puzzle }
+import ./room { Position }
+
+// `placed` is the stack that the model says the player has built.
+type Player { game: Game, puzzle: Puzzle, placed: List<Placement> = [] }
+
+fn Player.new(number: puzzles.Number) -> Player {
+  Player { game: Game.new(number), puzzle: puzzles.all[number - 1] }
+}
+
+fn Player.say(edit self, line: Str) -> Text {
+  answer = @game.respond(commands.parse(line))
+  expect answer.lines().all(each => each.size < 80)
+  answer
+}
+
+fn Player.offered(self) -> List<Piece> { @puzzle.books + [Piece.teacup] }
+
+fn Player.supports(self) -> List<Support> {
+  @placed.map(each => Support.book(each.piece)) + [Support.highest, :tabletop]
+}
+
+// Lowers the piece from high above, a row at a time, until it meets what it was sent on.
+fn Player.landing(self, move: Move) -> Placement? {
+  for row in reverse 0..=@placed.size {
+    own = Placement { piece: move.piece, middle: move.middle, row }
+    below = model.neighbors(@placed, own, row - 1)
+    has_landed = match move.onto {
+      :highest => row == 0 or not below.is_empty()
+      :tabletop => row == 0
+      :book(piece) => below.any(each => each.piece == piece)
+    }
+
+    if has_landed { return own }
+  }
+
+  none
+}
+
+fn Player.try_move(edit self, move: Move) {
+  answer = @say(
+    "{move.piece.name} {move.middle}" + match move.onto {
+      :highest => ""
+      :tabletop => " on table"
+      :book(piece) => " on {piece.name}"
+    }
+  )
+
+  next = @landing(move) else return check_refusal(answer)
+  all = @placed + [next]
+  if not @offered().has(next.piece) or not all.all(own => model.fits(@puzzle.obstacles, all, own)) {
+    return check_refusal(answer)
+  }
+
+  tipping = all.map(own => model.load_of(all, own)).filter(load => not load.stands())
+  if tipping.max_by(load => load.own.row) is some(highest) {
+    return @check_tip(answer, all, highest)
+  }
+
+  @placed = all
+  @check_status(answer)
+}
+
+// A move that can't be made at all gets one line, and no picture.
+fn check_refusal(answer: Str) {
+  expect answer.lines().size == 1 and not answer.contains("Solved")
+}
+
+fn Player.check_tip(self, answer: Str, all: [Placement], highest: Load) {
+  center = mixed(highest.moment, highest.weight)
+  excess = mixed(-spare(highest), highest.weight)
+  subject = if highest.weight > highest.own.piece.weight { "With its load, its" } else { "Its" }
+  @check_view(answer, all, [
+    "The {highest.own.piece.title} would tip {tipping_point(highest)}. {subject} center of weight "
+      + "would be at {center}, which is {excess} in too far. The ^ marks the tipping point.",
+    "You snatch the {all[all.size - 1].piece.title} back, and the stack is as it was.",
+  ])
+}
+
+fn Player.check_status(self, answer: Str) {
+  var remarks = List<Text>()
+  loads = @placed.map(own => model.load_of(@placed, own))
+  if loads.min_by(load => F64(spare(load)) / F64(load.weight)) is some(least) {
+    margin = if spare(least) == 0 { "nothing" } else { "{mixed(spare(least), least.weight)} in" }
+    place = "the {least.own.piece.title}, {tipping_point(least)}"
+    remarks.push("Closest to tipping: {place}, with {margin} to spare.")
+  }
+
+  if @placed.first_where(each => each.piece is :teacup) is some(cup) {
+    remarks.push(@verdict(cup.middle))
+  }
+
+  @check_view(answer, @placed, remarks)
+}
+
+fn Player.verdict(self, reach: Int) -> Text {
+  if reach < @puzzle.target {
+    short = (@puzzle.target - reach).with_noun("inch", "inches")
+    return "The tea is safe, but {short} short of the goal. Type undo to try again."
+  }
+
+  is_last = @puzzle == puzzles.all.last()
+  onward = if is_last { "Type puzzles to see what's left." } else { "Type next for another." }
+  "Solved! The tea stands {reach} inches past the table's edge. {onward}"
+}
+
+// The answer has to end with a picture, the table of margins, and just these remarks.
+fn Player.check_view(self, answer: Str, all: [Placement], remarks: [Text]) {
+  parts = answer.split_text("\n\n").list().last_items(2 + remarks.size)
+  expect parts[1].lines().map(single_spaced) == @table_rows(all)
+  expect parts[2..].map(single_spaced) == remarks
+  expect answer.count("Solved") == remarks.count(each => each.starts_with("Solved"))
+}
+
+fn single_spaced(text: Str) -> Text { text.words().list().join(" ") }
+
+fn Player.table_rows(self, all: [Placement]) -> List<Text> {
+  var rows: List<Text> = ["in oz at on total center margin would tip"]
+  for own in all.sorted_by(each => (-each.row, each.middle)) {
+    load = model.load_of(all, own)
+    (side, pivot) = nearer_end(load)
+    support = load.support?.piece.letter() else "table"
+    numbers = "{load.weight} {mixed(load.moment, load.weight)} {mixed(spare(load), load.weight)}"
+    rows.push("{described(own.piece)} {own.middle} {support} {numbers} {side} at {pivot}")
+  }
+
+  in_hand = @offered().filter(piece => all.all(each => each.piece != piece))
+  rows + in_hand.map(piece => "{described(piece)} hand")
+}
+
+fn described(piece: Piece) -> Text { "{piece.title} {piece.length} {piece.weight}" }
+
+fn nearer_end(load: Load) -> (Str, Int) {
+  leans_left = 2 * load.moment < (load.left + load.right) * load.weight
+  if load.own.row > 0 and leans_left { ("left", load.left) } else { ("right", load.right) }
+}
+
+// The margin, times the weight.
+fn spare(load: Load) -> Int {
+  distance = (load.moment - nearer_end(load).1 * load.weight).abs()
+  if load.stands() { distance } else { -distance }
+}
+
+fn tipping_point(load: Load) -> Text {
+  (side, pivot) = nearer_end(load)
+  place = load.support.map(book => "the end of the {book.piece.title}") else "the table's edge"
+  "to the {side} over {place} (at {pivot})"
+}
+
+// Writes a fraction over the least denominator that leaves nothing to round.
+fn mixed(numerator: Int, denominator: Int) -> Text {
+  if numerator < 0 { return "-" + mixed(-numerator, denominator) }
+  var least = 1
+  while numerator * least % denominator != 0 { least += 1 }
+  above = numerator * least / denominator
+  if least == 1 { return "{above}" }
+  if above < least { "{above}/{least}" } else { "{above / least} {above % least}/{least}" }
+}
+
+fn lowered(placement: Placement) -> Move {
+  Move { piece: placement.piece, middle: placement.middle, onto: :highest }
+}
+
+test "every move at every stage of a solution is answered as the model says" {
+  var player = Player.new(each(1..=puzzles.count))
+  player.check_status(player.game.welcome())
+  for next in copy player.puzzle.solution {
+    for piece in player.offered().filter(each => player.placed.all(own => own.piece != each)) {
+      for onto in player.supports() {
+        for middle in room.left_wall..=room.right_wall {
+          var trial = copy player
+          trial.try_move(Move { piece, middle, onto })
+        }
+      }
+    }
+
+    player.try_move(lowered(next))
+  }
+
+  expect player.placed == player.puzzle.solution
+}
+
+// Aims near a piece that's there, which makes for tall and branching stacks.
+fn Player.random_move(self, edit rng: random.Rng) -> Move {
+  pool: List<Piece> = if rng.below(10) == 0 { Piece.all } else { @offered() }
+  near = @placed.get(rng.below(@placed.size + 1))?.middle else -7
+  supports = @supports() + [Support.highest, :book(pool[rng.below(pool.size)])]
+  Move {
+    piece: pool[rng.below(pool.size)],
+    middle: Position.of(near + rng.below(13) - 6) else 0,
+    onto: supports[rng.below(supports.size)],
+  }
+}
+
+test "a player's own stacks are shown as the model says" (number: puzzles.Number, seed: u64) {
+  var player = Player.new(number), rng = random.new(seed)
+  solution = copy player.puzzle.solution
+  for next in solution[..rng.below(solution.size + 1)] { player.try_move(lowered(next)) }
+  for _ in 0..150 {
+    match rng.below(50) {
+      0 | 1 => if player.placed.pop() is some(taken) {
+        answer = player.say("undo")
+        expect answer.starts_with("You take back the {taken.piece.title}.")
+        player.check_status(answer)
+      }
+      2 => expect not player.say(["hint", "help", "puzzles"][rng.below(3)]).contains("Solved")
+      3..=6 => player.check_status(player.say("look"))
+      else => player.try_move(player.random_move(edit rng))
+    }
+  }
+
+  player.placed.clear()
+  player.check_status(player.say("restart"))
+}
