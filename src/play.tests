@@ -8,6 +8,7 @@ import ./pieces { Piece }
 import ./placement { Placement }
 import ./puzzles { Puzzle }
 import ./room { Position }
+import ./scene { Scene }
 
 // `placed` is the stack that the model says the player has built.
 type Player { game: Game, puzzle: Puzzle, placed: List<Placement> = [] }
@@ -78,7 +79,8 @@ fn Player.check_tip(self, answer: Str, all: [Placement], highest: Load) {
   center = mixed(highest.moment, highest.weight)
   excess = mixed(-spare(highest), highest.weight)
   subject = if highest.weight > highest.own.piece.weight { "With its load, its" } else { "Its" }
-  @check_view(answer, all, [
+  caret = (highest.own.row - 1, nearer_end(highest).1)
+  @check_view(answer, all, caret, [
     "The {highest.own.piece.title} would tip {tipping_point(highest)}. {subject} center of weight "
       + "would be at {center}, which is {excess} in too far. The ^ marks the tipping point.",
     "You snatch the {all[all.size - 1].piece.title} back, and the stack is as it was.",
@@ -98,7 +100,7 @@ fn Player.check_status(self, answer: Str) {
     remarks.push(@verdict(cup.middle))
   }
 
-  @check_view(answer, @placed, remarks)
+  @check_view(answer, @placed, none, remarks)
 }
 
 fn Player.verdict(self, reach: Int) -> Text {
@@ -113,8 +115,9 @@ fn Player.verdict(self, reach: Int) -> Text {
 }
 
 // The answer has to end with a picture, the table of margins, and just these remarks.
-fn Player.check_view(self, answer: Str, all: [Placement], remarks: [Text]) {
+fn Player.check_view(self, answer: Str, all: [Placement], caret: (Int, Int)?, remarks: [Text]) {
   parts = answer.split_text("\n\n").list().last_items(2 + remarks.size)
+  Scene { puzzle: @puzzle, placed: all, caret }.check(parts[0])
   expect parts[1].lines().map(single_spaced) == @table_rows(all)
   expect parts[2..].map(single_spaced) == remarks
   expect answer.count("Solved") == remarks.count(each => each.starts_with("Solved"))
