@@ -2,6 +2,8 @@
 // the rules use. If the rules forgot a weight or counted one twice, these would fail.
 import ./balance { bears, stands, torque, torque_from }
 import ./legality { is_legal }
+import ./placement { Placement }
+import ./room { left_wall, right_wall }
 import ./stack { Stack, every_stage_stands }
 
 // Taken all together, the pieces never have their center of weight past the table's edge.
@@ -39,6 +41,44 @@ pub proof fn nothing_rests_on_two(stack: Stack, upper: Size, first: Size, second
   require stack.placed[upper].rests_on(stack.placed[first])
   require stack.placed[upper].rests_on(stack.placed[second])
   claim first == second
+}
+
+// Whether a point is inside a piece, and not just on its end. Points are counted in half inches.
+// This shares none of the rules' geometry, so a slip in that would break the claims below.
+pub spec fn fills(own: Placement, row: Int, point: Int) -> Bool {
+  own.row == row and (point - 2 * own.middle).abs() < own.piece.length
+}
+
+pub proof fn no_two_pieces_share_a_point(stack: Stack, first: Size, second: Size, point: Int) {
+  require first < second < stack.placed.size
+  require fills(stack.placed[first], stack.placed[second].row, point)
+  claim not fills(stack.placed[second], stack.placed[second].row, point)
+}
+
+pub proof fn nothing_passes_through_the_room(stack: Stack, own: Placement, point: Int) {
+  require stack.placed.has(own) and fills(own, own.row, point)
+  claim 2 * left_wall < point < 2 * right_wall
+  claim every obstacle in stack.obstacles {
+    if obstacle.bottom <= own.row <= obstacle.top {
+      point < 2 * obstacle.span.left or point > 2 * obstacle.span.right
+    }
+  }
+}
+
+// Some of each piece lies right on the table or on a book.
+pub proof fn nothing_floats(stack: Stack, own: Placement) {
+  require stack.placed.has(own)
+  claim if own.row == 0 {
+    own.piece is not :teacup and 2 * own.middle < own.piece.length
+  }
+
+  claim if own.row > 0 {
+    any lower in stack.placed {
+      lower.piece is not :teacup
+        and lower.row == own.row - 1
+        and 2 * (own.middle - lower.middle).abs() < own.piece.length + lower.piece.length
+    }
+  }
 }
 
 // The torque of one piece about the table's edge.
