@@ -29,7 +29,25 @@ pub fn Mistake.advice(self) -> Text {
   }
 }
 
+// Whether the words, in lowercase, are a way to type this move.
+pub spec fn spells(words: [[u8]], move: Move) -> Bool {
+  words.size >= 2
+    and is_name_of(words[0], move.piece)
+    and parsed_int(words[1]) == move.middle
+    and match move.onto {
+      :highest => words.size == 2
+      :tabletop => words.size == 4 and words[2] == "on" and words[3] == "table"
+      :book(lower) => words.size == 4 and words[2] == "on" and is_name_of(words[3], lower)
+    }
+}
+
+pub spec fn is_name_of(word: [u8], piece: Piece) -> Bool {
+  word == piece.name or word == piece.name[..1] or (word == "cup" and piece is :teacup)
+}
+
 pub fn parse(line: Str) -> Command {
+  claim if succeeds and result is :place(move) { spells(line.lower_ascii().word_list(), move) }
+
   lowered = line.lower_ascii()
   words = lowered.words().list()
   match words {
@@ -68,6 +86,8 @@ fn parse_move(piece: Piece, words: [Str]) -> Move {
 }
 
 fn piece_named(word: Str) -> Piece? {
+  claim if result is some(piece) { is_name_of(word, piece) }
+
   if word == "cup" { return :teacup }
   Piece.all.first_where(piece => word == piece.name or word == piece.letter().lower_ascii())
 }

@@ -7,6 +7,17 @@ test "any move can be typed by its letter" (piece: Piece, middle: Position) {
   expect parse("{piece.letter()} {middle}") == :place(Move { piece, middle, onto: :highest })
 }
 
+test "every name of every piece can be placed, and placed on" {
+  piece = each(Piece.all)
+  name = each(piece.title, piece.name, piece.letter(), piece.name[..1])
+  for middle in left_wall..=right_wall {
+    expect parse("{name} {middle}") == :place(Move { piece, middle, onto: :highest })
+    expect parse("{name} {middle} on table") == :place(Move { piece, middle, onto: :tabletop })
+    expect parse("a {middle} on {name}")
+      == :place(Move { piece: :atlas, middle, onto: :book(piece) })
+  }
+}
+
 expect parse("  CUP\t+3 on Table ") == :place(Move { piece: :teacup, middle: 3, onto: :tabletop })
 expect parse("") == :look
 expect parse("u") == :undo

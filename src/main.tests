@@ -1,5 +1,6 @@
 // These tests run the real main on a simulated machine.
 import server/scenarios { becomes_true, run_command, start_command }
+import ./moves { Move }
 
 test "each line is answered before the next is typed" with scenarios {
   scenarios.run(main, autostart: false, () => {
@@ -18,6 +19,18 @@ test "the game goes on after a mistake, and ends with its input" with scenarios 
     expect result.exit_code == 0 and result.stderr == ""
     expect result.stdout.contains("That isn't a book or a command.")
     expect result.stdout.ends_with("Type next for another.\n\n")
+  })
+}
+
+test "a line that isn't understood changes nothing, and none is read after quit" with scenarios {
+  scenarios.run(main, autostart: false, () => {
+    var expected = Game.new(1)
+    welcome = expected.welcome()
+    placed = expected.respond(:place(Move { piece: :journal, middle: -2, onto: :highest }))
+    advice = commands.Mistake.bad_support.advice()
+    answers = [welcome, placed, advice, expected.respond(:look), expected.respond(:quit)]
+    expect run_command("", input: "j -2\nt 4 on j now\n\nq\nt 4\n").stdout
+      == answers.join("\n\n") + "\n\n"
   })
 }
 
