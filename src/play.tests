@@ -203,7 +203,26 @@ fn Player.random_move(self, edit rng: random.Rng) -> Move {
   }
 }
 
-test "a player's own stacks are shown as the model says" (number: puzzles.Number, seed: u64) {
+// Goes by a hint's words alone, as a player has to.
+fn Player.follow_hints(edit self) {
+  for _ in @offered() {
+    [lead, line, _] = @say("hint").split('"').list().map(single_spaced) else break
+    for _ in 0..(lead.words().filter_map(word => word.to_int()).first() else 0) {
+      _ = @placed.pop()
+      @check_status(@say("undo"))
+    }
+
+    :place(move) = commands.parse(line) else panic("a hint suggests a move")
+    @try_move(move)
+  }
+
+  expect @say("hint") == "The tea is already there."
+}
+
+test "a player's own stacks are shown as the model says, and hints finish them" (
+  number: puzzles.Number,
+  seed: u64,
+) {
   var player = Player.new(number), rng = random.new(seed)
   solution = copy player.puzzle.solution
   for next in solution[..rng.below(solution.size + 1)] { player.try_move(lowered(next)) }
@@ -220,6 +239,8 @@ test "a player's own stacks are shown as the model says" (number: puzzles.Number
     }
   }
 
+  player.follow_hints()
+  expect player.say("look").contains("Solved!")
   player.placed.clear()
   player.check_status(player.say("restart"))
 }
