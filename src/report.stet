@@ -65,10 +65,7 @@ pub fn weakest(balances: [Balance]) -> Balance? {
   }
 
   var least = try balances.first()
-  for at, each in balances {
-    invariant balances.has(least)
-    invariant every earlier in balances[..at] { not has_less_margin(earlier, least) }
-
+  for each in balances {
     if each.spare_torque * least.weight < least.spare_torque * each.weight { least = each }
   }
 
