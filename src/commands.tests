@@ -25,6 +25,7 @@ expect parse("puzzle 2") == :open(2)
 
 expect parse("dance") fails :unknown_command
 expect parse("a 1 on floor") fails :unknown_piece
+expect parse("puzzle two") fails :bad_puzzle
 expect parse("a 1 1/2") fails :bad_support
 
 test "numbers are checked as they come in" {

@@ -191,6 +191,14 @@ test "every move at every stage of a solution is answered as the model says" {
   expect player.placed == player.puzzle.solution
 }
 
+test "a tower of every piece is shown as the model says" {
+  var player = Player.new(each(1..=puzzles.count))
+  middle = each(-7..=0)
+  for piece in player.offered().sorted_by(each => -each.length) {
+    player.try_move(Move { piece, middle, onto: :highest })
+  }
+}
+
 // Aims near a piece that's there, which makes for tall and branching stacks.
 fn Player.random_move(self, edit rng: random.Rng) -> Move {
   pool: List<Piece> = if rng.below(10) == 0 { Piece.all } else { @offered() }
