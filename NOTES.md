@@ -16,6 +16,8 @@
 4. I can use only the puzzle's books, and each of them once.
 5. The margins and tipping points that I'm shown are the true ones.
 6. Every target can be reached by a legal building order, and I win only by reaching it.
+7. A piece goes where I send it, on the support that I name, or is refused. Looking, or asking for a
+   hint, never changes my stack.
 
 ## Other rules
 - Books are uniform and equally thick, and a piece's middle goes on a whole inch.

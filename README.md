@@ -42,25 +42,40 @@ Solved! The tea stands 14 inches past the table's edge. Type next for another.
 as `undo` and `hint`.
 
 ## What's proved
-- The stack stands after every placement and every undo, by exact arithmetic. Taken as a whole, it
-  never has its center of weight past the table's edge.
-- A placement is accepted exactly when it's legal: the piece is one of the puzzle's and still in
-  hand, it hits nothing, every piece has one support, and everything stands. A refused placement
-  leaves the stack as it was.
-- The center of weight, the margin and the tipping point that are worked out for a piece are the
-  true ones.
-- A puzzle is marked as solved only when its stack holds the teacup at the target or beyond.
+Each of these stops somewhere, and says where. What lies beyond is only tested.
+- **The stack stands** after every placement and every undo, by exact arithmetic. Taken as a whole,
+  it never has its center of weight past the table's edge. No piece floats, rests on two others, or
+  passes through another piece, a wall or an obstacle. The shapes of the obstacles are only tested.
+- **A move goes where you send it.** A line that's read as a move names that piece, position and
+  support. A piece that's sent `on BOOK` rests on that book or is refused, and a lowered one lands
+  on the highest piece below it. That every well-formed line is understood is only tested.
+- **A move is made exactly when it's legal:** the piece is one of the puzzle's and still in hand, it
+  hits nothing, every piece has one support, and everything stands. A refused move leaves the game
+  as it was, and so do `hint`, `look`, `help` and `puzzles`. `undo` takes back just the latest
+  piece, and opening a puzzle clears the table. Reading those commands is only tested.
+- **The margins are true.** Every piece in the stack, or in one that's refused for tipping, gets its
+  true support, total weight, center of weight, margin and tipping point. Of such a list, the
+  closest call has the least margin, and the book that's picked as tipping is the highest that
+  tips. Putting them into the table and the messages is only tested.
+- **The stack's reason for a refusal is true.** Its wording is only tested, and so is the reason
+  that's given when the book after `on` is missed or isn't there.
+- **You win exactly when the teacup is at the target** or beyond. The puzzle is then marked as
+  solved for the rest of the sitting, and the answer says "Solved!" with the teacup's distance. That
+  message is never made for a teacup that's short. That no other text says "Solved!" is only tested.
 
 ## What's only tested
 - Each target is reached by replaying its stored building order through the rules. With up to four
   books, a search of every stack on a single base also finds that the target can't be beaten.
-- The space that each lamp and shelf takes up.
-- Reading commands, and choosing the row where a piece lands.
-- The picture, the table, the printed fractions, and which book a message names.
+- What's shown of a stack is compared with a separate model: every character of the picture, every
+  cell of the table, and the words about the closest call, a tip or a win. That's done for every
+  move of a piece in hand at each stage of each solution, for tall towers, and for random play.
 - Following the hints wins.
+- The program passes each line to the game and prints its answer, in under 80 columns.
 
 Overflow and indexes that the compiler doesn't prove safe are checked at run time.
 
 ## The code
 src/legality.stet states the rules, src/stack.stet enforces them, and src/balance.stet has the
-physics. To add a puzzle, put it in src/puzzles.stet, with a building order that reaches its target.
+physics. src/moves.stet finds the placement that a move asks for, and `Game.respond` in
+src/game.stet states what each command does. src/play.tests plays the game against the model. To add
+a puzzle, put it in src/puzzles.stet, with a building order that reaches its target.
