@@ -123,6 +123,13 @@ test "a hint keeps what works, even if it isn't in the known solution" {
   expect game.play("undo, m -6, a 7, t 14, hint") == "The tea is already there."
 }
 
+test "a hint doesn't tear down a stack that only needs its teacup" {
+  var game = Game.new(12)
+  _ = game.play("e -4, a 0, m -7, s 3, f 8, h 0, j 14")
+  expect game.play("hint") == `Try "teacup 20 on journal".`
+  expect game.play("teacup 20 on journal").contains("Solved!")
+}
+
 test "doing as the hints say wins from any stack" (number: puzzles.Number, seed: u64) {
   var game = Game.new(number), rng = random.new(seed)
   offered = game.stack.books + [Piece.teacup]
