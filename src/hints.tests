@@ -1,0 +1,44 @@
+import ./pieces { Piece }
+import ./puzzles
+import ./room { left_wall, right_wall }
+
+// Builds every stack that can follow this one, and returns whether any of them wins. On the way it
+// checks the hints for each that can still win with up to two books in hand.
+fn check_endings(puzzle: Puzzle, edit stack: Stack) -> Bool {
+  if stack.find(:teacup) is some(cup) { return cup.middle >= puzzle.target }
+
+  var winning = List<Placement>(), losing = List<Placement>()
+  in_hand = puzzle.books.filter(each => stack.find(each) is none)
+  top = stack.placed.map(each => each.row + 1).max() else 0
+  for piece in in_hand + [Piece.teacup] {
+    for row in 0..=top {
+      for middle in left_wall..=right_wall {
+        next = Placement { piece, middle, row }
+        stack.place(next) catch _ { continue }
+        if check_endings(puzzle, edit stack) { winning.push(next) } else { losing.push(next) }
+        _ = stack.undo()
+      }
+    }
+  }
+
+  if winning.is_empty() { return false }
+  if in_hand.size <= 2 { check_hints(puzzle, stack, winning, losing) }
+  true
+}
+
+// A hint goes on from this stack to a win, and after a losing move it takes back just that move.
+fn check_hints(puzzle: Puzzle, stack: Stack, winning: [Placement], losing: [Placement]) {
+  expect hint(puzzle, stack) is some(found) and found.undos == 0 and winning.has(found.next)
+  for next in losing {
+    var astray = copy stack
+    astray.place(next)
+    expect hint(puzzle, astray) is some(back) and back.undos == 1 and winning.has(back.next)
+  }
+}
+
+test "a hint takes nothing from a stack that can win with its last two books" {
+  puzzle = puzzles.all[each(0..puzzles.count)]
+  var stack = puzzle.empty_stack()
+  for next in puzzle.solution[..max(puzzle.books.size - 3, 0)] { stack.place(next) }
+  expect check_endings(puzzle, edit stack)
+}
