@@ -33,7 +33,7 @@
 - The teacup goes on a book, and carries nothing. It may be set down short of the target.
 - If a placement would tip several books, the message names the highest, and the table shows a
   negative margin for each.
-- A hint finishes the player's stack with the rest of one stored solution. It may advise taking
-  back pieces that some other solution could have used.
+- A hint never takes pieces from a stack that can win with up to three books in hand. With more in
+  hand it knows only one stored solution, and may take back pieces that another could have used.
 - Opening a puzzle clears the table. Any puzzle can be opened at any time, and nothing is saved.
 - A blank line draws the stack again, and the end of the input ends the game.

@@ -1,8 +1,14 @@
-// Hints finish the player's stack with what's left of the puzzle's known solution. They don't
-// search, so they may send a player back from another route that would also have worked.
+// Hints finish the player's stack with what's left of the puzzle's known solution, or else by a
+// search of its last few moves. Earlier than that, they may send a player back from another route
+// that would also have worked.
+import ./pieces { Piece }
 import ./placement { Placement }
 import ./puzzles { Puzzle }
+import ./room { left_wall, right_wall }
 import ./stack { Stack }
+
+// The most books in hand that a hint searches with. Each one more takes some 20 times as long.
+const max_books_searched = 3
 
 // Take back this many pieces, and then place `next`.
 pub data Hint { undos: Size, next: Placement, support: Placement? }
@@ -13,8 +19,7 @@ pub fn hint(puzzle: Puzzle, take stack: Stack) -> Hint? {
 
   var undos = 0
   loop {
-    rest = puzzle.solution.filter(each => stack.find(each.piece) is none)
-    if rest.first() is some(next) and wins_with(puzzle, copy stack, rest) {
+    if (known_move(puzzle, copy stack) else searched_move(puzzle, edit stack)) is some(next) {
       return Hint { undos, next, support: stack.placed.first_where(lower => next.rests_on(lower)) }
     }
 
@@ -23,12 +28,36 @@ pub fn hint(puzzle: Puzzle, take stack: Stack) -> Hint? {
   }
 }
 
-fn wins_with(puzzle: Puzzle, take stack: Stack, rest: [Placement]) -> Bool {
+// The first of the known solution's remaining moves, if they win from here.
+fn known_move(puzzle: Puzzle, take stack: Stack) -> Placement? {
+  rest = puzzle.solution.filter(each => stack.find(each.piece) is none)
   for next in rest {
-    stack.place(next) catch _ { return false }
+    stack.place(next) catch _ { return none }
   }
 
-  puzzle.is_solved_by(stack)
+  if puzzle.is_solved_by(stack) { rest.first() } else { none }
+}
+
+// The first move of any way to win from here. It leaves the stack as it was.
+fn searched_move(puzzle: Puzzle, edit stack: Stack) -> Placement? {
+  books = puzzle.books.filter(each => stack.find(each) is none)
+  if books.size > max_books_searched or stack.find(:teacup) is not none { return none }
+
+  top = stack.placed.map(each => each.row + 1).max() else 0
+  for piece in [Piece.teacup] + books {
+    leftmost = if piece is :teacup { puzzle.target } else { left_wall }
+    for row in 0..=top {
+      for middle in leftmost..=right_wall {
+        next = Placement { piece, middle, row }
+        stack.place(next) catch _ { continue }
+        wins = puzzle.is_solved_by(stack) or searched_move(puzzle, edit stack) is not none
+        _ = stack.undo()
+        if wins { return next }
+      }
+    }
+  }
+
+  none
 }
 
 pub fn Hint.advice(self) -> Text {

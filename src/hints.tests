@@ -3,7 +3,7 @@ import ./puzzles
 import ./room { left_wall, right_wall }
 
 // Builds every stack that can follow this one, and returns whether any of them wins. On the way it
-// checks the hints for each that can still win with up to two books in hand.
+// checks the hints for each that can still win.
 fn check_endings(puzzle: Puzzle, edit stack: Stack) -> Bool {
   if stack.find(:teacup) is some(cup) { return cup.middle >= puzzle.target }
 
@@ -22,7 +22,7 @@ fn check_endings(puzzle: Puzzle, edit stack: Stack) -> Bool {
   }
 
   if winning.is_empty() { return false }
-  if in_hand.size <= 2 { check_hints(puzzle, stack, winning, losing) }
+  check_hints(puzzle, stack, winning, losing)
   true
 }
 
@@ -36,7 +36,7 @@ fn check_hints(puzzle: Puzzle, stack: Stack, winning: [Placement], losing: [Plac
   }
 }
 
-test "a hint takes nothing from a stack that can win with its last two books" {
+test "a hint takes nothing from a stack that can win with its last three books" {
   puzzle = puzzles.all[each(0..puzzles.count)]
   var stack = puzzle.empty_stack()
   for next in puzzle.solution[..max(puzzle.books.size - 3, 0)] { stack.place(next) }
