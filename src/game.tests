@@ -130,6 +130,11 @@ test "a hint doesn't tear down a stack that only needs its teacup" {
   expect game.play("teacup 20 on journal").contains("Solved!")
 }
 
+test "the move in a hint can be copied from one line" {
+  var game = Game.new(1)
+  expect game.play("j -5, hint").contains(`"journal -2 on table"`)
+}
+
 test "doing as the hints say wins from any stack" (number: puzzles.Number, seed: u64) {
   var game = Game.new(number), rng = random.new(seed)
   offered = game.stack.books + [Piece.teacup]
