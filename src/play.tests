@@ -20,6 +20,9 @@ fn Player.new(number: puzzles.Number) -> Player {
 fn Player.say(edit self, line: Str) -> Text {
   answer = @game.respond(commands.parse(line))
   expect answer.lines().all(each => each.size < 80)
+
+  // What's quoted for the player to type is whole on one line. A picture's quotes are the table.
+  expect answer.lines().all(each => each.starts_with("|") or each.count(`"`) % 2 == 0)
   answer
 }
 
