@@ -175,7 +175,7 @@ fn Game.undo(edit self) -> Text {
 
 fn Game.hint(self) -> Text {
   found = hints.hint(@puzzle(), @stack) else return "The tea is already there."
-  wrapped(found.advice())
+  found.advice()
 }
 
 fn Game.open(edit self, number: puzzles.Number) -> Text {

@@ -60,9 +60,10 @@ fn searched_move(puzzle: Puzzle, edit stack: Stack) -> Placement? {
   none
 }
 
+// The lines are broken by hand, so that the move can be copied from one of them.
 pub fn Hint.advice(self) -> Text {
   support = @support?.piece.name else "table"
   move = "\"{@next.piece.name} {@next.middle} on {support}\""
   if @undos == 0 { return "Try {move}." }
-  "You recall a different way. Take back {@undos.with_noun("piece")}, and then try {move}."
+  "You recall a different way. Take back {@undos.with_noun("piece")}, and then try\n{move}."
 }
