@@ -3,7 +3,7 @@
 import ./balance { bears, stands, torque, torque_from }
 import ./legality { is_legal }
 import ./placement { Placement }
-import ./room { left_wall, right_wall }
+import ./room { Obstacle, left_wall, right_wall }
 import ./stack { Stack, every_stage_stands }
 
 // Taken all together, the pieces never have their center of weight past the table's edge.
@@ -63,6 +63,23 @@ pub proof fn nothing_passes_through_the_room(stack: Stack, own: Placement, point
       point < 2 * obstacle.span.left or point > 2 * obstacle.span.right
     }
   }
+}
+
+// A piece is only said to hit what it's really inside, so one that just touches isn't refused.
+pub proof fn pieces_that_collide_share_a_point(own: Placement, other: Placement) {
+  require own.collides_with(other)
+  claim any point: Int { fills(own, own.row, point) and fills(other, own.row, point) }
+
+  point = max(2 * own.middle - own.piece.length, 2 * other.middle - other.piece.length) + 1
+  prove fills(own, own.row, point) and fills(other, own.row, point)
+}
+
+pub proof fn obstacle_that_blocks_shares_a_point(own: Placement, obstacle: Obstacle) {
+  require obstacle.span.left <= obstacle.span.right and obstacle.blocks(own.span(), own.row)
+  claim obstacle.bottom <= own.row <= obstacle.top
+  claim any point in 2 * obstacle.span.left..=2 * obstacle.span.right { fills(own, own.row, point) }
+
+  prove fills(own, own.row, max(2 * own.middle - own.piece.length + 1, 2 * obstacle.span.left))
 }
 
 // Some of each piece lies right on the table or on a book.
