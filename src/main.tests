@@ -34,6 +34,36 @@ test "a line that isn't understood changes nothing, and none is read after quit"
   })
 }
 
+test "each command reaches the game as itself" with scenarios {
+  scenarios.run(main, autostart: false, () => {
+    typed: List<(Text, commands.Command)> = [
+      ("look", :look),
+      ("undo", :undo),
+      ("u", :undo),
+      ("restart", :restart),
+      ("hint", :hint),
+      ("puzzles", :list_puzzles),
+      ("puzzle", :list_puzzles),
+      ("puzzle 7", :open(7)),
+      ("next", :next),
+      ("help", :help),
+      ("?", :help),
+      ("quit", :quit),
+    ]
+    for (line, command) in typed {
+      var expected = Game.new(4)
+      answers = [
+        expected.welcome(),
+        expected.respond(commands.parse("f 0")),
+        expected.respond(commands.parse("m -6")),
+        expected.respond(command),
+      ]
+      expect run_command("-p 4", input: "f 0\nm -6\n{line}\n").stdout
+        == answers.join("\n\n") + "\n\n"
+    }
+  })
+}
+
 test "an option chooses the first puzzle" with scenarios {
   scenarios.run(main, autostart: false, () => {
     expect run_command("--puzzle 4").stdout.contains("The Seesaw")
