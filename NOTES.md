@@ -2,7 +2,11 @@
 
 ## Open questions about the spec
 - Does a center of weight exactly above the end of its support lie "over" it? Here it does: the
-  book stands, with a margin of 0.
+  book stands, with a margin of 0. Every stored solution relies on that, for its teacup at least.
+- Where would a piece tip if it doesn't reach the end of its support? Here it's at that end all the
+  same, so the margin says how far its center could move. In puzzle 4, `f 0` and `m -3` show the
+  Missal tipping "left at -8", though it ends at -6. The alternative is to measure to the ends of
+  the part that touches, which would change margins, but not what stands.
 - Does the teacup weigh anything, and where is its distance measured? Here it weighs 4 oz, has to
   balance as a book does, and is measured from the table's edge to its middle.
 - What does a placement that would tip cost the player? Here nothing: it's shown, and refused.

@@ -50,9 +50,10 @@ Each of these stops somewhere, and says where. What lies beyond is only tested.
   support. A piece that's sent `on BOOK` rests on that book or is refused, and a lowered one lands
   on the highest piece below it. That every well-formed line is understood is only tested.
 - **A move is made exactly when it's legal:** the piece is one of the puzzle's and still in hand, it
-  hits nothing, every piece has one support, and everything stands. A refused move leaves the game
-  as it was, and so do `hint`, `look`, `help` and `puzzles`. `undo` takes back just the latest
-  piece, and opening a puzzle clears the table. Reading those commands is only tested.
+  hits nothing, every piece has one support, and everything stands. Touching isn't hitting. A
+  refused move leaves the game as it was, and so do `hint`, `look`, `help` and `puzzles`. `undo`
+  takes back just the latest piece, and opening a puzzle clears the table. Reading those commands is
+  only tested.
 - **The margins are true.** Every piece in the stack, or in one that's refused for tipping, gets its
   true support, total weight, center of weight, margin and tipping point. Of such a list, the
   closest call has the least margin, and the book that's picked as tipping is the highest that
@@ -69,7 +70,8 @@ Each of these stops somewhere, and says where. What lies beyond is only tested.
 - What's shown of a stack is compared with a separate model: every character of the picture, every
   cell of the table, and the words about the closest call, a tip or a win. That's done for every
   move of a piece in hand at each stage of each solution, for tall towers, and for random play.
-- Following the hints wins.
+- Following the hints wins. In every way to place a solution's last three books, a hint keeps a
+  stack that can still win.
 - The program passes each line to the game and prints its answer, in under 80 columns.
 
 Overflow and indexes that the compiler doesn't prove safe are checked at run time.
