@@ -1,15 +1,9 @@
 # Notes
 
 ## Open questions about the spec
-- Does a center of weight exactly above the end of its support lie "over" it? Here it does: the
-  book stands, with a margin of 0. Every stored solution relies on that, for its teacup at least.
-- Where would a piece tip if it doesn't reach the end of its support? Here it's at that end all the
-  same, so the margin says how far its center could move. In puzzle 4, `f 0` and `m -3` show the
-  Missal tipping "left at -8", though it ends at -6. The alternative is to measure to the ends of
-  the part that touches, which would change margins, but not what stands.
-- Does the teacup weigh anything, and where is its distance measured? Here it weighs 4 oz, has to
-  balance as a book does, and is measured from the table's edge to its middle.
-- What does a placement that would tip cost the player? Here nothing: it's shown, and refused.
+- Should a teacup that's short still be met with "Type undo to try again"? It is, since the ticket
+  leaves other text unchanged. But after a shift or a `back`, `undo` reverses that, and the teacup
+  stays in the stack.
 
 ## Rules that must always hold
 1. My stack stands after every placement: the center of weight of each book and its load is over
@@ -22,22 +16,48 @@
 6. Every target can be reached by a legal building order, and I win only by reaching it.
 7. A piece goes where I send it, on the support that I name, or is refused. Looking, or asking for a
    hint, never changes my stack.
+8. However I shift, go back or undo, my stack could be built from an empty table in its building
+   order, standing at every stage.
+9. `where` lists exactly the positions that would be accepted, and changes nothing.
+10. `undo` restores exactly the stack that I had before.
 
 ## Other rules
 - Books are uniform and equally thick, and a piece's middle goes on a whole inch.
 - The room has walls at -14 and 24, so that the picture fits in 80 columns. The table runs from the
   left wall to 0, and several books may lie on it.
-- A margin runs to the nearer end of the book below, or to the right end in a tie. For a book on the
-  table it always runs to the edge.
+- A center of weight exactly above the end of its support stands, with a margin of 0.
+- A margin runs to the nearer end of the book below, or to the right end in a tie, even if the piece
+  doesn't reach that end. For a book on the table it always runs to the edge.
 - Pieces may touch each other's ends, and lamps, shelves and walls, but none of those holds a piece
   up or down.
 - A piece lands on the highest one below it, passing any lamp or shelf on the way. `on BOOK` or
   `on table` slides it in lower down, unless it would touch the underside of another piece. A piece
   that's sent `on BOOK` and would miss that book is refused, even if another could hold it there.
-- The teacup goes on a book, and carries nothing. It may be set down short of the target.
-- If a placement would tip several books, the message names the highest, and the table shows a
-  negative margin for each.
+- The teacup weighs 4 oz, goes on a book, balances as a book does, and carries nothing. Its distance
+  runs from the table's edge to its middle. It may be set down short of the target.
+- A placement that would tip costs nothing: it's shown, and refused. If it would tip several books,
+  the message names the highest, and the table shows a negative margin for each.
+- `shift`, `where`, `back` and `alone` are typed as whole words, so `s` and `b` are still books.
+- `shift folio 1` puts a placed piece's middle at 1, and moves all that it carries by the same
+  distance. With `alone`, only that piece moves. Every piece keeps its support and its place in the
+  building order.
+- A shift is made exactly when the new stack could be built in that order, each piece `on` its
+  support, so it may hop a lamp. A refusal names the first piece that couldn't be placed, and gives
+  the answer that placing it then would get.
+- A shift can win, and the puzzle stays solved if it's shifted back.
+- `where` lists the middles for a piece in hand on each support that has any: the table first, then
+  the books in building order. For a placed piece it lists the shifts with its load and alone, both
+  counting where it is now.
+- `back 2` returns the last two pieces of the building order to the hand, and leaves the rest where
+  they now are. `back` is `back 1`. A count below 1 or above the pieces placed gets a line of
+  advice, but with nothing placed any count from 1 up gets "There's nothing to take back."
+- `undo` reverses the latest placement, shift or `back` that isn't reversed yet, however many there
+  have been. Commands that change nothing don't count.
 - A hint never takes pieces from a stack that can win with up to three books in hand. With more in
   hand it knows only one stored solution, and may take back pieces that another could have used.
-- Opening a puzzle clears the table. Any puzzle can be opened at any time, and nothing is saved.
+- Before a hint says to type `back`, it looks for one shift that wins, or that gives a stack from
+  which it would take nothing back. It says `alone` only if no shift with a load will do. Following
+  the hints wins, and none takes over two seconds.
+- Restarting or opening a puzzle clears the table, and leaves nothing to undo. Any puzzle can be
+  opened at any time, and nothing is saved.
 - A blank line draws the stack again, and the end of the input ends the game.
