@@ -4,8 +4,11 @@ import ./pieces { Piece }
 import ./puzzles
 import ./room { Position, left_wall, right_wall }
 
+pub type Count = Int where it >= 1
+
 pub type Command =
   | place(Move)
+  | back(Count)
   | undo
   | restart
   | hint
@@ -16,7 +19,13 @@ pub type Command =
   | help
   | quit
 
-pub type Mistake = unknown_command | unknown_piece | bad_position | bad_support | bad_puzzle
+pub type Mistake =
+  | unknown_command
+  | unknown_piece
+  | bad_position
+  | bad_support
+  | bad_count
+  | bad_puzzle
 
 pub fn Mistake.advice(self) -> Text {
   match self {
@@ -25,6 +34,7 @@ pub fn Mistake.advice(self) -> Text {
     :bad_position =>
       "Say where its middle goes, as a whole number from {left_wall} to {right_wall}."
     :bad_support => "Only a support can follow the number, as in \"on atlas\" or \"on table\"."
+    :bad_count => "Say how many pieces to take back, from 1 up, as in \"back 2\"."
     :bad_puzzle => "The puzzles are numbered from 1 to {puzzles.count}."
   }
 }
@@ -52,6 +62,7 @@ pub fn parse(line: Str) -> Command {
   words = lowered.words().list()
   match words {
     [] | ["look"] => :look
+    ["back", ..] => :back(parse_count(words[1..]))
     ["undo"] | ["u"] => :undo
     ["restart"] => :restart
     ["hint"] => :hint
@@ -65,6 +76,13 @@ pub fn parse(line: Str) -> Command {
       :place(parse_move(piece, words[1..]))
     }
   }
+}
+
+fn parse_count(words: [Str]) -> Count {
+  if words.is_empty() { return 1 }
+  [word] = words else fail Mistake.bad_count
+  number = word.to_int() else fail Mistake.bad_count
+  Count.of(number) else fail Mistake.bad_count
 }
 
 fn parse_puzzle(word: Str) -> puzzles.Number {

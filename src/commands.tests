@@ -22,6 +22,9 @@ expect parse("  CUP\t+3 on Table ") == :place(Move { piece: :teacup, middle: 3, 
 expect parse("") == :look
 expect parse("u") == :undo
 expect parse("puzzle 2") == :open(2)
+expect parse("Back") == :back(1)
+expect parse("back 3") == :back(3)
+expect parse("b 3") == :place(Move { piece: :bestiary, middle: 3, onto: :highest })
 
 expect parse("dance") fails :unknown_command
 expect parse("a 1 on floor") fails :unknown_piece
@@ -31,4 +34,10 @@ expect parse("a 1 1/2") fails :bad_support
 test "numbers are checked as they come in" {
   expect parse(each("a", "a 1.5", "a 25", "a -15", "a 99999999999999999999")) fails :bad_position
   expect parse("puzzle {each(0, puzzles.count + 1)}") fails :bad_puzzle
+}
+
+test "back takes one count, from 1 up" {
+  expect parse(
+    "back {each("0", "-1", "two", "1.5", "1 2", "99999999999999999999")}"
+  ) fails :bad_count
 }

@@ -2,7 +2,7 @@
 import unicode
 import unicode/wrapping
 import ./balance { Balance }
-import ./commands { Command }
+import ./commands { Command, Count }
 import ./hints
 import ./legality { is_legal }
 import ./moves { Move, asks_for }
@@ -14,6 +14,7 @@ import ./report
 import ./stack { Refusal, Stack }
 
 const line_width = 78.0
+const nothing_to_take_back = "There's nothing to take back."
 
 const introduction = """
   PAST THE TABLE'S EDGE
@@ -30,7 +31,8 @@ const help = """
   a -2 on f         slide it in on the Folio, under whatever is higher up
   a -2 on table     slide it in on the table
   t 9               set the teacup down with its middle at 9
-  undo, u           take back the latest piece
+  back, back 2      take back the last piece that went on, or the last two
+  undo, u           reverse the latest placement or back
   restart           clear the table
   hint              suggest a placement
   look              draw the stack again
@@ -48,16 +50,34 @@ const help = """
   center of weight, and "margin" is the inches from there to the tipping point.
   """
 
-pub type Game { number: puzzles.Number, stack: Stack, solved: Set<puzzles.Number> }
+pub type Game {
+  number: puzzles.Number,
+  stack: Stack,
+  past: List<Stack>,  // The stack before each change that undo can reverse, with the latest last.
+  solved: Set<puzzles.Number>,
+}
   // The stack is always built from this puzzle's books, among this puzzle's obstacles.
   claim @stack.books == puzzles.numbered(@number).books
   claim @stack.obstacles == puzzles.numbered(@number).obstacles
+  claim every before in @past {
+    before.books == @stack.books and before.obstacles == @stack.obstacles
+  }
+
+  // Undoing everything leads back to an empty table.
+  claim (@past.first() else @stack).placed.size == 0
+
+  // Every win has been recorded.
   claim if @is_won() { @solved.has(@number) }
+  claim every before in @past {
+    every cup in before.placed {
+      if @is_won_by(cup) { @solved.has(@number) }
+    }
+  }
 
 pub fn Game.new(number: puzzles.Number) -> Game {
   claim result.is_at_start_of(number) and result.solved.size == 0
 
-  Game { number, stack: puzzles.numbered(number).empty_stack(), solved: Set() }
+  Game { number, stack: puzzles.numbered(number).empty_stack(), past: [], solved: Set() }
 }
 
 pub fn Game.welcome(self) -> Text { paragraphs([introduction, @briefing()]) }
@@ -77,13 +97,29 @@ pub fn Game.respond(edit self, command: Command) -> Text {
         and (old self).allows(move, next))
   }
 
-  // Undo takes back the latest piece, if there is one, and no other.
-  claim if command is :undo {
-    @number == old @number
-      and @stack.placed == (old @stack.placed)[..max(old @stack.placed.size - 1, 0)]
+  // Going back takes the last pieces of the building order, if there are that many, and no others.
+  claim if command is :back(count) {
+    if count <= old @stack.placed.size {
+      @stack.placed == (old @stack.placed)[..old @stack.placed.size - count]
+    } else {
+      identical(self, old self)
+    }
   }
 
-  // Opening a puzzle clears the table.
+  // Each change is remembered, and nothing else is. Undo restores the stack from before the latest.
+  claim if command is :place(_) | :back(_) {
+    if @stack == old @stack { identical(self, old self) } else { @is_one_change_after(old self) }
+  }
+
+  claim if command is :undo {
+    if old @past.size > 0 {
+      (old self).is_one_change_after(self)
+    } else {
+      identical(self, old self)
+    }
+  }
+
+  // Opening a puzzle clears the table, and leaves nothing to undo.
   claim if command is :restart { @is_at_start_of(old @number) }
   claim if command is :open(number) { @is_at_start_of(number) }
   claim if command is :next {
@@ -103,12 +139,11 @@ pub fn Game.respond(edit self, command: Command) -> Text {
   }
 
   // Each answer that shows a winning stack says so, with the distance that was reached.
-  claim if command is :look | :undo or @stack.placed.size > old @stack.placed.size {
-    @announces_any_win(result)
-  }
+  claim if command is :look | :undo or @stack != old @stack { @announces_any_win(result) }
 
   match command {
     :place(move) => @place(move)
+    :back(count) => @back(count)
     :undo => @undo()
     :restart => @open(@number)
     :hint => @hint()
@@ -129,7 +164,11 @@ pub spec fn Game.allows(self, move: Move, next: Placement) -> Bool {
 }
 
 pub spec fn Game.is_at_start_of(self, number: Int) -> Bool {
-  @number == number and @stack.placed.size == 0
+  @number == number and @stack.placed.size == 0 and @past.size == 0
+}
+
+pub spec fn Game.is_one_change_after(self, earlier: Game) -> Bool {
+  @number == earlier.number and @past == earlier.past + [earlier.stack]
 }
 
 pub spec fn Game.is_won(self) -> Bool {
@@ -151,10 +190,18 @@ pub spec fn Game.announces_any_win(self, answer: [u8]) -> Bool {
 fn Game.puzzle(self) -> Puzzle { puzzles.numbered(@number) }
 
 fn Game.place(edit self, move: Move) -> Text {
-  puzzle = @puzzle()
-  @stack.place(move.placement(@stack)) catch reason { return @refusal(move.piece, reason) }
-  if puzzle.is_solved_by(@stack) { @solved.add(@number) }
+  var changed = copy @stack
+  changed.place(move.placement(@stack)) catch reason { return @refusal(move.piece, reason) }
+  @change_to(changed)
   @status()
+}
+
+// Every change that undo can reverse is made here.
+fn Game.change_to(edit self, take changed: Stack) {
+  proved require changed.books == @stack.books and changed.obstacles == @stack.obstacles
+
+  if @puzzle().is_solved_by(changed) { @solved.add(@number) }
+  @past.push(replace(edit @stack, changed))
 }
 
 fn Game.refusal(self, piece: Piece, reason: Refusal) -> Text {
@@ -168,9 +215,30 @@ fn Game.refusal(self, piece: Piece, reason: Refusal) -> Text {
   ])
 }
 
+fn Game.back(edit self, count: Count) -> Text {
+  last = @stack.placed.last() else return nothing_to_take_back
+  if count > @stack.placed.size {
+    return "You can take back no more than {@stack.placed.size.with_noun("piece")}."
+  }
+
+  taken = if count == 1 { "the {last.piece.title}" } else { "{count} pieces" }
+  var changed = copy @stack
+  changed.take_back(count)
+  @change_to(changed)
+  paragraphs(["You take back {taken}.", @status()])
+}
+
 fn Game.undo(edit self) -> Text {
-  taken = @stack.undo() else return "There's nothing to take back."
-  paragraphs(["You take back the {taken.piece.title}.", @status()])
+  before = @past.pop() else return nothing_to_take_back
+
+  // Only a placement leaves a piece beyond those that were there before.
+  remark = match @stack.placed.get(before.placed.size) {
+    some(added) => "You take back the {added.piece.title}."
+    none => "You put things back as they were."
+  }
+
+  @stack = before
+  paragraphs([remark, @status()])
 }
 
 fn Game.hint(self) -> Text {
@@ -181,6 +249,7 @@ fn Game.hint(self) -> Text {
 fn Game.open(edit self, number: puzzles.Number) -> Text {
   @number = number
   @stack = puzzles.numbered(number).empty_stack()
+  @past.clear()
   @briefing()
 }
 

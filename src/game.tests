@@ -64,6 +64,25 @@ test "each refusal says why" {
     == "The Novel would be a second support for the Atlas."
 }
 
+test "back takes the last pieces, and undo puts them back" {
+  var game = Game.new(4)
+  expect game.play(each("back", "back 2")) == "There's nothing to take back."
+  one = game.play("f 0")
+  three = game.play("m -6, a 7")
+  expect game.play("back 4") == "You can take back no more than 3 pieces."
+  expect game.play("back 2") == "You take back 2 pieces.\n\n{one}"
+  expect game.play(each("back", "back 1")).starts_with("You take back the Folio.\n\n")
+  expect game.play("undo") == "You put things back as they were.\n\n{one}"
+  expect game.play("undo") == "You put things back as they were.\n\n{three}"
+  expect game.play("undo").starts_with("You take back the Atlas.\n\n")
+}
+
+test "restarting or opening a puzzle leaves nothing to undo" {
+  var game = Game.new(4)
+  _ = game.play("f 0, m -6, back")
+  expect game.play("{each("restart", "puzzle 4", "next")}, undo") == "There's nothing to take back."
+}
+
 test "the whole game can be won" {
   var game = Game.new(1), answer = ""
   for puzzle in puzzles.all {

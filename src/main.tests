@@ -38,6 +38,8 @@ test "each command reaches the game as itself" with scenarios {
   scenarios.run(main, autostart: false, () => {
     typed: List<(Text, commands.Command)> = [
       ("look", :look),
+      ("back", :back(1)),
+      ("back 2", :back(2)),
       ("undo", :undo),
       ("u", :undo),
       ("restart", :restart),

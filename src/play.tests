@@ -11,7 +11,10 @@ import ./room { Position }
 import ./scene { Scene }
 
 // `placed` is the stack that the model says the player has built.
-type Player { game: Game, puzzle: Puzzle, placed: List<Placement> = [] }
+type Player { game: Game, puzzle: Puzzle, placed: List<Placement> = [], changes: List<Change> = [] }
+
+// What undo should restore, and what it should say.
+type Change { before: List<Placement>, undone: Text = "You put things back as they were." }
 
 fn Player.new(number: puzzles.Number) -> Player {
   Player { game: Game.new(number), puzzle: puzzles.all[number - 1] }
@@ -69,7 +72,31 @@ fn Player.try_move(edit self, move: Move) {
     return @check_tip(answer, all, highest)
   }
 
+  @changes.push(Change { before: @placed, undone: "You take back the {move.piece.title}." })
   @placed = all
+  @check_status(answer)
+}
+
+fn Player.try_back(edit self, count: Int) {
+  answer = @say("back {count}")
+  if count > @placed.size { return check_refusal(answer) }
+
+  @changes.push(Change { before: @placed })
+  taken = @placed.split_off(@placed.size - count)
+  named = if taken is [only] { "the {only.piece.title}" } else { "{count} pieces" }
+  expect answer.starts_with("You take back {named}.\n\n|")
+  @check_status(answer)
+}
+
+fn Player.try_undo(edit self) {
+  answer = @say("undo")
+  latest = @changes.pop() else {
+    expect answer == "There's nothing to take back."
+    return
+  }
+
+  @placed = latest.before
+  expect answer.starts_with("{latest.undone}\n\n|")
   @check_status(answer)
 }
 
@@ -218,11 +245,7 @@ fn Player.random_move(self, edit rng: random.Rng) -> Move {
 fn Player.follow_hints(edit self) {
   for _ in @offered() {
     [lead, line, _] = @say("hint").split('"').list().map(single_spaced) else break
-    for _ in 0..(lead.words().filter_map(word => word.to_int()).first() else 0) {
-      _ = @placed.pop()
-      @check_status(@say("undo"))
-    }
-
+    if lead.words().filter_map(word => word.to_int()).first() is some(count) { @try_back(count) }
     :place(move) = commands.parse(line) else panic("a hint suggests a move")
     @try_move(move)
   }
@@ -239,19 +262,19 @@ test "a player's own stacks are shown as the model says, and hints finish them" 
   for next in solution[..rng.below(solution.size + 1)] { player.try_move(lowered(next)) }
   for _ in 0..150 {
     match rng.below(50) {
-      0 | 1 => if player.placed.pop() is some(taken) {
-        answer = player.say("undo")
-        expect answer.starts_with("You take back the {taken.piece.title}.")
-        player.check_status(answer)
-      }
+      0 | 1 => player.try_undo()
       2 => expect not player.say(["hint", "help", "puzzles"][rng.below(3)]).contains("Solved")
       3..=6 => player.check_status(player.say("look"))
+      7 => player.try_back(1 + rng.below(3))
       else => player.try_move(player.random_move(edit rng))
     }
   }
 
   player.follow_hints()
   expect player.say("look").contains("Solved!")
+  for _ in 0..rng.below(player.changes.size + 2) { player.try_undo() }
   player.placed.clear()
+  player.changes.clear()
   player.check_status(player.say("restart"))
+  player.try_undo()
 }

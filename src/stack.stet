@@ -81,6 +81,14 @@ pub fn Stack.undo(edit self) -> Placement? {
   @placed.pop()
 }
 
+// Takes back the last `count` pieces of the building order.
+pub fn Stack.take_back(edit self, count: Size) {
+  require count <= @placed.size
+  claim @placed == (old @placed)[..old @placed.size - count]
+
+  @placed.truncate(@placed.size - count)
+}
+
 pub fn Stack.find(self, piece: Piece) -> Placement? {
   @placed.first_where(each => each.piece == piece)
 }
