@@ -118,6 +118,18 @@ pub fn balance_of(placed: [Placement], at: Size) -> Balance {
   Balance { own, support, weight, moment, side, pivot, spare_torque }
 }
 
+// Whether `upper` is `lower` itself, or part of its load.
+pub fn carries(placed: [Placement], lower: Size, upper: Size) -> Bool {
+  require upper < placed.size
+  claim result == bears(placed, lower, upper)
+
+  for between in lower..upper {
+    if placed[upper].rests_on(placed[between]) and carries(placed, lower, between) { return true }
+  }
+
+  lower == upper
+}
+
 fn weight_and_moment(placed: [Placement], at: Size) -> (Int, Int) {
   require at < placed.size
   claim result.0 > 0 and result.1 >= left_wall * result.0

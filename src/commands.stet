@@ -3,11 +3,13 @@ import ./moves { Move, Support }
 import ./pieces { Piece }
 import ./puzzles
 import ./room { Position, left_wall, right_wall }
+import ./shifts { Shift }
 
 pub type Count = Int where it >= 1
 
 pub type Command =
   | place(Move)
+  | shift(Shift)
   | back(Count)
   | undo
   | restart
@@ -24,6 +26,7 @@ pub type Mistake =
   | unknown_piece
   | bad_position
   | bad_support
+  | bad_shift
   | bad_count
   | bad_puzzle
 
@@ -34,6 +37,7 @@ pub fn Mistake.advice(self) -> Text {
     :bad_position =>
       "Say where its middle goes, as a whole number from {left_wall} to {right_wall}."
     :bad_support => "Only a support can follow the number, as in \"on atlas\" or \"on table\"."
+    :bad_shift => "Type it as in \"shift folio 1\" or \"shift folio 1 alone\"."
     :bad_count => "Say how many pieces to take back, from 1 up, as in \"back 2\"."
     :bad_puzzle => "The puzzles are numbered from 1 to {puzzles.count}."
   }
@@ -62,6 +66,7 @@ pub fn parse(line: Str) -> Command {
   words = lowered.words().list()
   match words {
     [] | ["look"] => :look
+    ["shift", ..] => :shift(parse_shift(words[1..]))
     ["back", ..] => :back(parse_count(words[1..]))
     ["undo"] | ["u"] => :undo
     ["restart"] => :restart
@@ -91,8 +96,7 @@ fn parse_puzzle(word: Str) -> puzzles.Number {
 }
 
 fn parse_move(piece: Piece, words: [Str]) -> Move {
-  number = words.first()?.to_int() else fail Mistake.bad_position
-  middle = Position.of(number) else fail Mistake.bad_position
+  middle = parse_position(words.first() else fail Mistake.bad_position)
   onto: Support = match words[1..] {
     [] => :highest
     ["on", "table"] => :tabletop
@@ -101,6 +105,17 @@ fn parse_move(piece: Piece, words: [Str]) -> Move {
   }
 
   Move { piece, middle, onto }
+}
+
+fn parse_shift(words: [Str]) -> Shift {
+  if words is not [_, _] | [_, _, "alone"] { fail Mistake.bad_shift }
+  piece = piece_named(words[0]) else fail Mistake.unknown_piece
+  Shift { piece, middle: parse_position(words[1]), is_alone: words.size == 3 }
+}
+
+fn parse_position(word: Str) -> Position {
+  number = word.to_int() else fail Mistake.bad_position
+  Position.of(number) else fail Mistake.bad_position
 }
 
 fn piece_named(word: Str) -> Piece? {

@@ -41,3 +41,20 @@ test "back takes one count, from 1 up" {
     "back {each("0", "-1", "two", "1.5", "1 2", "99999999999999999999")}"
   ) fails :bad_count
 }
+
+test "any shift can be typed" (piece: Piece, middle: Position) {
+  expect parse("shift {piece.letter()} {middle}") == :shift(Shift { piece, middle })
+  expect parse("Shift {piece.title} {middle} ALONE")
+    == :shift(Shift { piece, middle, is_alone: true })
+}
+
+test "a shift has a piece, a position, and nothing else but alone" {
+  expect parse(
+    each("shift", "shift f", "shift f 1 a", "shift f 1 on a", "shift f 1 alone now")
+  ) fails :bad_shift
+}
+
+expect parse("shift table 1") fails :unknown_piece
+expect parse("shift f alone") fails :bad_position
+expect parse("shift f 25") fails :bad_position
+expect parse("s 3") == :place(Move { piece: :songbook, middle: 3, onto: :highest })

@@ -11,6 +11,7 @@ import ./pieces { Piece }
 import ./placement { Placement }
 import ./puzzles { Puzzle }
 import ./report
+import ./shifts { Shift }
 import ./stack { Refusal, Stack }
 
 const line_width = 78.0
@@ -31,8 +32,10 @@ const help = """
   a -2 on f         slide it in on the Folio, under whatever is higher up
   a -2 on table     slide it in on the table
   t 9               set the teacup down with its middle at 9
+  shift f 1         move the Folio's middle to 1, with all that it carries
+  shift f 1 alone   move only the Folio
   back, back 2      take back the last piece that went on, or the last two
-  undo, u           reverse the latest placement or back
+  undo, u           reverse the latest placement, shift or back
   restart           clear the table
   hint              suggest a placement
   look              draw the stack again
@@ -43,6 +46,7 @@ const help = """
   Each piece rests on one book or the table, and a book may carry several. It
   stands if the center of weight of it and its load is over its support, and
   exactly on the end will do. The stack has to stand after every placement.
+  A shift is made if the stack could have been built that way, in that order.
   You may touch lamps, shelves and walls, but they hold nothing up or down.
 
   Books are drawn by weight: [--light--] [==middling==] [##heavy##]. Under the
@@ -107,7 +111,7 @@ pub fn Game.respond(edit self, command: Command) -> Text {
   }
 
   // Each change is remembered, and nothing else is. Undo restores the stack from before the latest.
-  claim if command is :place(_) | :back(_) {
+  claim if command is :place(_) | :shift(_) | :back(_) {
     if @stack == old @stack { identical(self, old self) } else { @is_one_change_after(old self) }
   }
 
@@ -143,6 +147,7 @@ pub fn Game.respond(edit self, command: Command) -> Text {
 
   match command {
     :place(move) => @place(move)
+    :shift(shift) => @shift(shift)
     :back(count) => @back(count)
     :undo => @undo()
     :restart => @open(@number)
@@ -205,14 +210,37 @@ fn Game.change_to(edit self, take changed: Stack) {
 }
 
 fn Game.refusal(self, piece: Piece, reason: Refusal) -> Text {
+  explanation = @explanation(piece, reason)
+  if reason is not :tips(_) { return explanation }
+  paragraphs([explanation, "You snatch the {piece.title} back, and the stack is as it was."])
+}
+
+fn Game.explanation(self, piece: Piece, reason: Refusal) -> Text {
   explanation = report.refusal(piece, reason)
   :tips(outcome) = reason else return wrapped(explanation)
   tipping = report.highest_tipping(outcome)
   paragraphs([
     @view(outcome, Pivot { position: tipping.pivot, row: tipping.own.row }),
     wrapped("{explanation} The ^ marks the tipping point."),
-    "You snatch the {piece.title} back, and the stack is as it was.",
   ])
+}
+
+fn Game.shift(edit self, shift: Shift) -> Text {
+  piece = shift.piece
+  if not @stack.offers(piece) { return report.refusal(piece, :not_offered) }
+  own = @stack.find(piece) else return "The {piece.title} isn't in the stack."
+  if own.middle == shift.middle { return "The {piece.title} is there already." }
+
+  changed = shift.applied_to(@stack) catch setback {
+    return paragraphs([
+      "Built that way, the stack fails when the {setback.piece.title} goes on.",
+      @explanation(setback.piece, setback.reason),
+      "The stack is as it was.",
+    ])
+  }
+
+  @change_to(changed)
+  paragraphs(["You shift the {piece.title} to {shift.middle}.", @status()])
 }
 
 fn Game.back(edit self, count: Count) -> Text {

@@ -8,6 +8,11 @@ fn Game.play(edit self, lines: Str) -> Text {
   answer
 }
 
+fn answer_to(number: puzzles.Number, lines: Str) -> Text {
+  var game = Game.new(number)
+  game.play(lines)
+}
+
 test "only a teacup at the target wins" {
   var game = Game.new(1)
   expect game.play("j -2, t 3").ends_with("1 inch short of the goal. Type undo to try again.")
@@ -62,6 +67,84 @@ test "each refusal says why" {
   expect game.play("undo, t 7, j 7") == "Nothing goes on top of the tea."
   expect game.play("puzzle 8, m -3, a -3, n -10 on table")
     == "The Novel would be a second support for the Atlas."
+}
+
+test "a shift can win, and the puzzle stays solved" {
+  var game = Game.new(4)
+  short = game.play("f -1, m -7, a 6, t 13")
+  won = answer_to(4, "f 0, m -6, a 7, t 14")
+  expect game.play("shift folio 0") == "You shift the Folio to 0.\n\n{won}"
+  expect game.play("shift folio -1") == "You shift the Folio to -1.\n\n{short}"
+  expect game.play("undo") == "You put things back as they were.\n\n{won}"
+  expect game.play("undo") == "You put things back as they were.\n\n{short}"
+  expect game.play("undo").starts_with("You take back the Teacup.\n\n")
+  expect game.play("quit") == "Back to work, with 1 of 12 puzzles solved."
+}
+
+// The answer to a shift that fails when the last of `lines` is played.
+fn setback(number: puzzles.Number, lines: Str, title: Str) -> Text {
+  whole = answer_to(number, lines)
+  (answer, _) = whole.cut_text("\n\nYou snatch")
+  "Built that way, the stack fails when the {title} goes on.\n\n{answer}\n\nThe stack is as it was."
+}
+
+test "a refused shift names the first piece that fails, and answers as placing it would" {
+  var game = Game.new(4)
+  expect game.play("f 0, m -6, shift f 2") == setback(4, "f 2", "Folio")
+  before = game.play("a 7, look")
+  expect game.play("shift m -4") == setback(4, "f 0, m -4, a 7", "Atlas")
+  expect game.play("shift m -2") == setback(4, "f 0, m -2, a 7 on f", "Atlas")
+  expect game.play("shift f -2 alone") == setback(4, "f -2, m -6, a 7", "Atlas")
+  expect game.play("shift m 12") == setback(4, "f 0, m 12 on f", "Missal")
+  expect game.play("shift f 24") == setback(4, "f 24", "Folio")
+  expect game.play("look") == before
+  expect game.play("undo").starts_with("You take back the Atlas.")
+}
+
+test "a shift is refused if only the finished stack would stand" {
+  var game = Game.new(4)
+  expect game.play("f 0, m -6, shift f 1").contains("fails when the Folio goes on.")
+}
+
+test "a shift takes the load along, however high, unless it's alone" {
+  var game = Game.new(4)
+  _ = game.play("f -4, a -4, m -4, shift atlas 3 alone")
+  expect game.stack.placed.map(each => each.middle) == [-4, 3, -4]
+  _ = game.play("shift atlas 1, shift folio -6 alone")
+  expect game.stack.placed.map(each => each.middle) == [-6, 1, -6]
+  _ = game.play("shift folio -5")
+  expect game.stack.placed.map(each => each.middle) == [-5, 2, -5]
+}
+
+test "a piece can hop a lamp, but not stop in it" {
+  var game = Game.new(7)
+  expect game.play("j -1, a -1, t -1, shift t 2")
+    .contains("\nThe Teacup would hit a lamp's shade.\n")
+  expect game.play("shift t 6").starts_with("You shift the Teacup to 6.\n\n")
+}
+
+test "a shift that changes nothing says why, and leaves nothing to undo" {
+  var game = Game.new(9)
+  expect game.play("f -1, g -1, shift atlas 0") == "The Atlas is out on loan for this puzzle."
+  expect game.play("shift hymnal -6") == "The Hymnal isn't in the stack."
+  expect game.play("shift g -1") == "The Gazetteer is there already."
+  expect game.play("shift f -7") == """
+    Built that way, the stack fails when the Folio goes on.
+
+    The Folio would hit a wall. The room runs from -14 to 24.
+
+    The stack is as it was.
+    """
+  expect game.play("undo").starts_with("You take back the Gazetteer.")
+}
+
+test "back leaves the other pieces where they were shifted to" {
+  var game = Game.new(4)
+  built = game.play("f -1, m -7, a 6")
+  _ = game.play("shift f 0, back 2")
+  expect game.stack.placed == [Placement { piece: :folio, middle: 0, row: 0 }]
+  expect game.play("back, undo, undo, undo") == "You put things back as they were.\n\n{built}"
+  expect game.play("shift a 5, restart, undo") == "There's nothing to take back."
 }
 
 test "back takes the last pieces, and undo puts them back" {

@@ -1,6 +1,7 @@
 // These tests run the real main on a simulated machine.
 import server/scenarios { becomes_true, run_command, start_command }
 import ./moves { Move }
+import ./shifts { Shift }
 
 test "each line is answered before the next is typed" with scenarios {
   scenarios.run(main, autostart: false, () => {
@@ -38,6 +39,8 @@ test "each command reaches the game as itself" with scenarios {
   scenarios.run(main, autostart: false, () => {
     typed: List<(Text, commands.Command)> = [
       ("look", :look),
+      ("shift f -1", :shift(Shift { piece: :folio, middle: -1 })),
+      ("shift f -1 alone", :shift(Shift { piece: :folio, middle: -1, is_alone: true })),
       ("back", :back(1)),
       ("back 2", :back(2)),
       ("undo", :undo),

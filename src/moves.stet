@@ -46,6 +46,12 @@ pub fn Move.placement(self, stack: Stack) -> Placement {
   }
 }
 
+// What a piece in the stack rests on, as a move would name it.
+pub fn support_of(placed: [Placement], own: Placement) -> Support {
+  lower = placed.first_where(each => own.rests_on(each)) else return :tabletop
+  :book(lower.piece)
+}
+
 fn Move.in_row(self, row: Size) -> Placement { Placement { piece: @piece, middle: @middle, row } }
 
 // The row where a piece stops if it's lowered from above. Lamps and shelves are steered around.

@@ -111,7 +111,7 @@ pub fn refusal(piece: Piece, reason: Refusal) -> Text {
   name = "The {piece.title}"
   match reason {
     :not_offered => "{name} is out on loan for this puzzle."
-    :already_placed => "{name} is already in the stack. Type undo to take pieces back."
+    :already_placed => "{name} is already in the stack. Type shift or back to move it."
     :hits_wall => "{name} would hit a wall. The room runs from {left_wall} to {right_wall}."
     :hits_fixture(fixture) => "{name} would hit {fixture.title}."
     :hits_piece(other) => "{name} would hit the {other.title}."

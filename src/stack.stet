@@ -93,6 +93,8 @@ pub fn Stack.find(self, piece: Piece) -> Placement? {
   @placed.first_where(each => each.piece == piece)
 }
 
+pub fn Stack.offers(self, piece: Piece) -> Bool { piece is :teacup or @books.has(piece) }
+
 pub fn Stack.balances(self) -> List<Balance> {
   claim are_balances_of(@placed, result)
   claim every each in result { not each.tips() }
@@ -104,7 +106,7 @@ pub fn Stack.balances(self) -> List<Balance> {
 pub fn Stack.check_available(self, piece: Piece) {
   claim succeeds == is_available(@books, @placed, piece)
 
-  if piece is not :teacup and not @books.has(piece) { fail Refusal.not_offered }
+  if not @offers(piece) { fail Refusal.not_offered }
   if @find(piece) is not none { fail Refusal.already_placed }
 }
 
