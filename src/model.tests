@@ -34,7 +34,7 @@ pub fn load_of(all: [Placement], own: Placement) -> Load {
   }
 }
 
-fn with_load(all: [Placement], own: Placement) -> List<Placement> {
+pub fn with_load(all: [Placement], own: Placement) -> List<Placement> {
   neighbors(all, own, own.row + 1).flat_map(upper => with_load(all, upper)) + [own]
 }
 

@@ -9,6 +9,7 @@ import ./placement { Placement }
 import ./puzzles { Puzzle }
 import ./room { Position }
 import ./scene { Scene }
+import ./shifts { Shift }
 
 // `placed` is the stack that the model says the player has built.
 type Player { game: Game, puzzle: Puzzle, placed: List<Placement> = [], changes: List<Change> = [] }
@@ -36,10 +37,10 @@ fn Player.supports(self) -> List<Support> {
 }
 
 // Lowers the piece from high above, a row at a time, until it meets what it was sent on.
-fn Player.landing(self, move: Move) -> Placement? {
-  for row in reverse 0..=@placed.size {
+fn landing(placed: [Placement], move: Move) -> Placement? {
+  for row in reverse 0..=placed.size {
     own = Placement { piece: move.piece, middle: move.middle, row }
-    below = model.neighbors(@placed, own, row - 1)
+    below = model.neighbors(placed, own, row - 1)
     has_landed = match move.onto {
       :highest => row == 0 or not below.is_empty()
       :tabletop => row == 0
@@ -61,7 +62,7 @@ fn Player.try_move(edit self, move: Move) {
     }
   )
 
-  next = @landing(move) else return check_refusal(answer)
+  next = landing(@placed, move) else return check_refusal(answer)
   all = @placed + [next]
   if not @offered().has(next.piece) or not all.all(own => model.fits(@puzzle.obstacles, all, own)) {
     return check_refusal(answer)
@@ -75,6 +76,71 @@ fn Player.try_move(edit self, move: Move) {
   @changes.push(Change { before: @placed, undone: "You take back the {move.piece.title}." })
   @placed = all
   @check_status(answer)
+}
+
+// The moves that would build the shifted stack, each piece on the support that it has now. They
+// stop short of a middle that's outside the room, which can't be typed.
+fn Player.moves_after(self, shift: Shift) -> List<Move> {
+  base = @placed.first_where(each => each.piece == shift.piece) else panic("it's placed")
+  moved: List<Placement> = if shift.is_alone { [base] } else { model.with_load(@placed, base) }
+  var rebuilding = List<Move>()
+  for own in @placed {
+    distance = if moved.has(own) { shift.middle - base.middle } else { 0 }
+    middle = Position.of(own.middle + distance) else break
+    support = model.load_of(@placed, own).support
+    onto = support.map(book => Support.book(book.piece)) else Support.tabletop
+    rebuilding.push(Move { piece: own.piece, middle, onto })
+  }
+
+  rebuilding
+}
+
+// Builds the shifted stack from an empty table, as far as the first piece that can't be placed.
+fn Player.rebuilt(self, shift: Shift) -> List<Placement> {
+  var built = List<Placement>()
+  for move in @moves_after(shift) { built.push(@accepted(built, move) else break) }
+  built
+}
+
+fn Player.accepted(self, before: [Placement], move: Move) -> Placement? {
+  next = try landing(before, move)
+  all = before + [next]
+  is_legal = all.all(own => model.fits(@puzzle.obstacles, all, own))
+    and all.all(own => model.load_of(all, own).stands())
+  if is_legal { next } else { none }
+}
+
+fn Player.try_shift(edit self, shift: Shift) {
+  answer =
+    @say("shift {shift.piece.name} {shift.middle}" + if shift.is_alone { " alone" } else { "" })
+  if @placed.all(own => own.piece != shift.piece or own.middle == shift.middle) {
+    return check_refusal(answer)
+  }
+
+  built = @rebuilt(shift)
+  if built.size < @placed.size {
+    return @check_setback(answer, @moves_after(shift)[..built.size + 1])
+  }
+
+  @changes.push(Change { before: @placed })
+  @placed = built
+  expect answer.starts_with("You shift the {shift.piece.title} to {shift.middle}.\n\n|")
+  @check_status(answer)
+}
+
+// Makes the moves in a copy of the game, to see how the last of them is refused.
+fn Player.check_setback(self, answer: Str, rebuilding: [Move]) {
+  var trial = copy @game
+  _ = trial.respond(:restart)
+  var whole = ""
+  for move in rebuilding { whole = trial.respond(:place(move)) }
+  failing = rebuilding[rebuilding.size - 1]
+  expect answer
+    == [
+      "Built that way, the stack fails when the {failing.piece.title} goes on.",
+      whole.cut_text("\n\nYou snatch").0,
+      "The stack is as it was.",
+    ].join("\n\n")
 }
 
 fn Player.try_back(edit self, count: Int) {
@@ -221,6 +287,20 @@ test "every move at every stage of a solution is answered as the model says" {
   expect player.placed == player.puzzle.solution
 }
 
+test "every shift of a solution is answered as the model says, and can be undone" {
+  var player = Player.new(each(1..=puzzles.count))
+  for next in copy player.puzzle.solution { player.try_move(lowered(next)) }
+  for piece in player.offered() {
+    for middle in room.left_wall..=room.right_wall {
+      for is_alone in [false, true] {
+        var trial = copy player
+        trial.try_shift(Shift { piece, middle, is_alone })
+        trial.try_undo()
+      }
+    }
+  }
+}
+
 test "a tower of every piece is shown as the model says" {
   var player = Player.new(each(1..=puzzles.count))
   middle = each(-7..=0)
@@ -238,6 +318,16 @@ fn Player.random_move(self, edit rng: random.Rng) -> Move {
     piece: pool[rng.below(pool.size)],
     middle: Position.of(near + rng.below(13) - 6) else 0,
     onto: supports[rng.below(supports.size)],
+  }
+}
+
+fn Player.random_shift(self, edit rng: random.Rng) -> Shift {
+  own = @placed.get(rng.below(@placed.size + 1))
+  reach = [2, 12][rng.below(2)]
+  Shift {
+    piece: own?.piece else Piece.all[rng.below(Piece.all.size)],
+    middle: Position.of((own?.middle else 0) + rng.below(2 * reach + 1) - reach) else 0,
+    is_alone: rng.below(2) == 0,
   }
 }
 
@@ -260,12 +350,13 @@ test "a player's own stacks are shown as the model says, and hints finish them" 
   var player = Player.new(number), rng = random.new(seed)
   solution = copy player.puzzle.solution
   for next in solution[..rng.below(solution.size + 1)] { player.try_move(lowered(next)) }
-  for _ in 0..150 {
-    match rng.below(50) {
+  for _ in 0..180 {
+    match rng.below(60) {
       0 | 1 => player.try_undo()
       2 => expect not player.say(["hint", "help", "puzzles"][rng.below(3)]).contains("Solved")
       3..=6 => player.check_status(player.say("look"))
       7 => player.try_back(1 + rng.below(3))
+      8..=16 => player.try_shift(player.random_shift(edit rng))
       else => player.try_move(player.random_move(edit rng))
     }
   }
