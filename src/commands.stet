@@ -10,6 +10,7 @@ pub type Count = Int where it >= 1
 pub type Command =
   | place(Move)
   | shift(Shift)
+  | ask_where(Piece)
   | back(Count)
   | undo
   | restart
@@ -27,6 +28,7 @@ pub type Mistake =
   | bad_position
   | bad_support
   | bad_shift
+  | bad_where
   | bad_count
   | bad_puzzle
 
@@ -38,6 +40,7 @@ pub fn Mistake.advice(self) -> Text {
       "Say where its middle goes, as a whole number from {left_wall} to {right_wall}."
     :bad_support => "Only a support can follow the number, as in \"on atlas\" or \"on table\"."
     :bad_shift => "Type it as in \"shift folio 1\" or \"shift folio 1 alone\"."
+    :bad_where => "Ask about one piece, as in \"where teacup\"."
     :bad_count => "Say how many pieces to take back, from 1 up, as in \"back 2\"."
     :bad_puzzle => "The puzzles are numbered from 1 to {puzzles.count}."
   }
@@ -67,6 +70,8 @@ pub fn parse(line: Str) -> Command {
   match words {
     [] | ["look"] => :look
     ["shift", ..] => :shift(parse_shift(words[1..]))
+    ["where", name] => :ask_where(piece_named(name) else fail Mistake.unknown_piece)
+    ["where", ..] => fail Mistake.bad_where
     ["back", ..] => :back(parse_count(words[1..]))
     ["undo"] | ["u"] => :undo
     ["restart"] => :restart

@@ -58,3 +58,8 @@ expect parse("shift table 1") fails :unknown_piece
 expect parse("shift f alone") fails :bad_position
 expect parse("shift f 25") fails :bad_position
 expect parse("s 3") == :place(Move { piece: :songbook, middle: 3, onto: :highest })
+
+expect parse("Where cup") == :ask_where(:teacup)
+expect parse("where table") fails :unknown_piece
+expect parse("where") fails :bad_where
+expect parse("where t on f") fails :bad_where

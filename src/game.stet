@@ -2,6 +2,7 @@
 import unicode
 import unicode/wrapping
 import ./balance { Balance }
+import ./choices
 import ./commands { Command, Count }
 import ./hints
 import ./legality { is_legal }
@@ -34,6 +35,7 @@ const help = """
   t 9               set the teacup down with its middle at 9
   shift f 1         move the Folio's middle to 1, with all that it carries
   shift f 1 alone   move only the Folio
+  where t           list where the teacup can go, or shift to if it's placed
   back, back 2      take back the last piece that went on, or the last two
   undo, u           reverse the latest placement, shift or back
   restart           clear the table
@@ -134,7 +136,9 @@ pub fn Game.respond(edit self, command: Command) -> Text {
     }
   }
 
-  claim if command is :hint | :look | :list_puzzles | :help | :quit { identical(self, old self) }
+  claim if command is :ask_where(_) | :hint | :look | :list_puzzles | :help | :quit {
+    identical(self, old self)
+  }
 
   // A puzzle comes to count as solved just when its own stack has the teacup at its target, and it
   // stays solved.
@@ -148,6 +152,7 @@ pub fn Game.respond(edit self, command: Command) -> Text {
   match command {
     :place(move) => @place(move)
     :shift(shift) => @shift(shift)
+    :ask_where(piece) => @choices(piece)
     :back(count) => @back(count)
     :undo => @undo()
     :restart => @open(@number)
@@ -241,6 +246,17 @@ fn Game.shift(edit self, shift: Shift) -> Text {
 
   @change_to(changed)
   paragraphs(["You shift the {piece.title} to {shift.middle}.", @status()])
+}
+
+fn Game.choices(self, piece: Piece) -> Text {
+  if not @stack.offers(piece) { return report.refusal(piece, :not_offered) }
+  if @stack.find(piece) is none {
+    return report.placing_choices(piece, choices.openings(@stack, piece))
+  }
+
+  with_load = choices.shifting_middles(@stack, piece, is_alone: false)
+  alone = choices.shifting_middles(@stack, piece, is_alone: true)
+  report.shifting_choices(piece, with_load, alone)
 }
 
 fn Game.back(edit self, count: Count) -> Text {

@@ -138,6 +138,35 @@ test "a shift that changes nothing says why, and leaves nothing to undo" {
   expect game.play("undo").starts_with("You take back the Gazetteer.")
 }
 
+test "where lists the room on each support for a piece in hand" {
+  expect answer_to(4, "f -4, a -4, m -4, where teacup") == """
+    The Teacup can go:
+    on folio: -12, 4
+    on atlas: -11 to -8, 0 to 3
+    on missal: -7 to -1
+    """
+  expect answer_to(7, "j -1, a -1, where hymnal")
+    == "The Hymnal can go:\non table: -12 to -10\non atlas: -8 to -2"
+  expect answer_to(7, "j -1, a -1, where t") == "The Teacup can go:\non atlas: -8 to -1, 5 to 6"
+  expect answer_to(9, "f -1, g -1, where b") == "The Bestiary can't go anywhere."
+  expect answer_to(9, "f -1, g -1, where atlas") == "The Atlas is out on loan for this puzzle."
+}
+
+test "where lists both kinds of shift for a placed piece" {
+  expect answer_to(4, "f -1, m -7, a 6, t 13, where folio")
+    == "The Folio can shift:\nwith its load: -5 to 0\nalone: -1 to 0"
+  expect answer_to(4, "f -4, a -4, m -4, shift a 3 alone, shift a 1, shift f -6 alone, where m")
+    == "The Missal can shift:\nwith its load: -6 to 2\nalone: -6 to 2"
+  expect answer_to(7, "j -1, a -1, t -1, where t")
+    == "The Teacup can shift:\nwith its load: -8 to -1, 5 to 6\nalone: -8 to -1, 5 to 6"
+}
+
+test "help and the answer to a piece that's placed already point to shift, where and back" {
+  expect answer_to(12, "e -4, e 0")
+    == "The Encyclopedia is already in the stack. Try where, shift or back to move it."
+  for word in ["shift", "where", "back"] { expect help.lines().any(line => line.starts_with(word)) }
+}
+
 test "back leaves the other pieces where they were shifted to" {
   var game = Game.new(4)
   built = game.play("f -1, m -7, a 6")

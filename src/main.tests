@@ -41,6 +41,7 @@ test "each command reaches the game as itself" with scenarios {
       ("look", :look),
       ("shift f -1", :shift(Shift { piece: :folio, middle: -1 })),
       ("shift f -1 alone", :shift(Shift { piece: :folio, middle: -1, is_alone: true })),
+      ("where atlas", :ask_where(:atlas)),
       ("back", :back(1)),
       ("back 2", :back(2)),
       ("undo", :undo),

@@ -143,6 +143,45 @@ fn Player.check_setback(self, answer: Str, rebuilding: [Move]) {
     ].join("\n\n")
 }
 
+fn Player.check_where(edit self, piece: Piece) {
+  answer = @say("where {piece.name}")
+  if @placed.any(own => own.piece == piece) {
+    lists = [false, true].map(
+      is_alone => listed(middle => @rebuilt(Shift { piece, middle, is_alone }).size == @placed.size)
+    )
+    expect answer == "The {piece.title} can shift:\nwith its load: {lists[0]}\nalone: {lists[1]}"
+    return
+  }
+
+  var lines = ""
+  for onto in [Support.tabletop] + @placed.map(own => Support.book(own.piece)) {
+    list = listed(middle => @accepted(@placed, Move { piece, middle, onto }) is not none)
+    support = if onto is :book(lower) { lower.name } else { "table" }
+    if not list.is_empty() { lines.add("\non {support}: {list}") }
+  }
+
+  ending = if lines.is_empty() { "can't go anywhere." } else { "can go:{lines}" }
+  expect answer == "The {piece.title} {ending}"
+}
+
+// Names each accepted middle that lacks an accepted neighbor, which makes it an end of a range.
+fn listed(is_accepted: fn(Position) -> Bool) -> Text {
+  var accepted = List<Int>(), list = ""
+  for middle in room.left_wall..=room.right_wall {
+    if is_accepted(middle) { accepted.push(middle) }
+  }
+
+  for middle in accepted {
+    if not accepted.has(middle - 1) {
+      list.add(", {middle}")
+    } else if not accepted.has(middle + 1) {
+      list.add(" to {middle}")
+    }
+  }
+
+  list.trim_prefix(", ")
+}
+
 fn Player.try_back(edit self, count: Int) {
   answer = @say("back {count}")
   if count > @placed.size { return check_refusal(answer) }
@@ -301,6 +340,14 @@ test "every shift of a solution is answered as the model says, and can be undone
   }
 }
 
+test "where lists what the model accepts, for every piece at every stage of a solution" {
+  var player = Player.new(each(1..=puzzles.count))
+  for next in copy player.puzzle.solution {
+    player.try_move(lowered(next))
+    for piece in player.offered() { player.check_where(piece) }
+  }
+}
+
 test "a tower of every piece is shown as the model says" {
   var player = Player.new(each(1..=puzzles.count))
   middle = each(-7..=0)
@@ -357,6 +404,7 @@ test "a player's own stacks are shown as the model says, and hints finish them" 
       3..=6 => player.check_status(player.say("look"))
       7 => player.try_back(1 + rng.below(3))
       8..=16 => player.try_shift(player.random_shift(edit rng))
+      17 => player.check_where(player.offered()[rng.below(player.offered().size)])
       else => player.try_move(player.random_move(edit rng))
     }
   }
