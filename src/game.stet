@@ -287,6 +287,10 @@ fn Game.undo(edit self) -> Text {
 
 fn Game.hint(self) -> Text {
   found = hints.hint(@puzzle(), @stack) else return "The tea is already there."
+  if found.taken_back > 0 and hints.helpful_shift(@puzzle(), @stack) is some(shift) {
+    return hints.shift_advice(shift)
+  }
+
   found.advice()
 }
 

@@ -5,27 +5,55 @@ import ./pieces { Piece }
 import ./placement { Placement }
 import ./puzzles { Puzzle }
 import ./room { left_wall, right_wall }
+import ./shifts { Shift }
 import ./stack { Stack }
 
 // The most books in hand that a hint searches with. Each one more takes some 20 times as long.
 const max_books_searched = 3
 
 // Take back this many pieces, and then place `next`.
-pub data Hint { undos: Size, next: Placement, support: Placement? }
+pub data Hint { taken_back: Size, next: Placement, support: Placement? }
 
 // Keeps as much of the stack as it can. Returns none if the puzzle is solved already.
 pub fn hint(puzzle: Puzzle, take stack: Stack) -> Hint? {
   if puzzle.is_solved_by(stack) { return none }
 
-  var undos = 0
+  var taken_back = 0
   loop {
-    if (known_move(puzzle, copy stack) else searched_move(puzzle, edit stack)) is some(next) {
-      return Hint { undos, next, support: stack.placed.first_where(lower => next.rests_on(lower)) }
+    if winning_move(puzzle, edit stack) is some(next) {
+      return Hint {
+        taken_back,
+        next,
+        support: stack.placed.first_where(lower => next.rests_on(lower)),
+      }
     }
 
     _ = stack.undo() else panic("a puzzle's solution wins from an empty table")
-    undos += 1
+    taken_back += 1
   }
+}
+
+// A shift that wins, or after which a hint would take nothing back. Those that take their load are
+// tried first, so that one is only made alone if it has to be.
+pub fn helpful_shift(puzzle: Puzzle, stack: Stack) -> Shift? {
+  for is_alone in [false, true] {
+    for own in reverse stack.placed {
+      for middle in left_wall..=right_wall {
+        shift = Shift { piece: own.piece, middle, is_alone }
+        var shifted = shift.applied_to(stack) catch _ { continue }
+        if puzzle.is_solved_by(shifted) or winning_move(puzzle, edit shifted) is not none {
+          return shift
+        }
+      }
+    }
+  }
+
+  none
+}
+
+// It leaves the stack as it was.
+fn winning_move(puzzle: Puzzle, edit stack: Stack) -> Placement? {
+  known_move(puzzle, copy stack) else searched_move(puzzle, edit stack)
 }
 
 // The first of the known solution's remaining moves, if they win from here.
@@ -64,6 +92,11 @@ fn searched_move(puzzle: Puzzle, edit stack: Stack) -> Placement? {
 pub fn Hint.advice(self) -> Text {
   support = @support?.piece.name else "table"
   move = "\"{@next.piece.name} {@next.middle} on {support}\""
-  if @undos == 0 { return "Try {move}." }
-  "You recall a different way. Take back {@undos.with_noun("piece")}, and then try\n{move}."
+  if @taken_back == 0 { return "Try {move}." }
+  "You recall a different way. Type \"back {@taken_back}\", and then try\n{move}."
+}
+
+pub fn shift_advice(shift: Shift) -> Text {
+  alone = if shift.is_alone { " alone" } else { "" }
+  "Try \"shift {shift.piece.name} {shift.middle}{alone}\"."
 }

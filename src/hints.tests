@@ -28,11 +28,11 @@ fn check_endings(puzzle: Puzzle, edit stack: Stack) -> Bool {
 
 // A hint goes on from this stack to a win, and after a losing move it takes back just that move.
 fn check_hints(puzzle: Puzzle, stack: Stack, winning: [Placement], losing: [Placement]) {
-  expect hint(puzzle, stack) is some(found) and found.undos == 0 and winning.has(found.next)
+  expect hint(puzzle, stack) is some(found) and found.taken_back == 0 and winning.has(found.next)
   for next in losing {
     var astray = copy stack
     astray.place(next)
-    expect hint(puzzle, astray) is some(back) and back.undos == 1 and winning.has(back.next)
+    expect hint(puzzle, astray) is some(back) and back.taken_back == 1 and winning.has(back.next)
   }
 }
 

@@ -1,7 +1,8 @@
 // Types lines at the game, and checks all that it prints about the stack against the model.
 import random
-import ./commands
+import ./commands { Command }
 import ./game { Game }
+import ./hints
 import ./model { Load }
 import ./moves { Move, Support }
 import ./pieces { Piece }
@@ -380,14 +381,48 @@ fn Player.random_shift(self, edit rng: random.Rng) -> Shift {
 
 // Goes by a hint's words alone, as a player has to.
 fn Player.follow_hints(edit self) {
+  // Only the first hint may shift a piece or go back.
+  match @hinted() {
+    [:shift(shift)] => @try_shift(shift)
+    [:back(count), :place(move)] => {
+      @check_that_no_shift_helps()
+      @try_back(count)
+      @try_move(move)
+    }
+    else => {}
+  }
+
   for _ in @offered() {
-    [lead, line, _] = @say("hint").split('"').list().map(single_spaced) else break
-    if lead.words().filter_map(word => word.to_int()).first() is some(count) { @try_back(count) }
-    :place(move) = commands.parse(line) else panic("a hint suggests a move")
+    [:place(move)] = @hinted() else break
     @try_move(move)
   }
 
   expect @say("hint") == "The tea is already there."
+}
+
+// The commands that a hint quotes.
+fn Player.hinted(edit self) -> List<Command> {
+  var quoted = List<Command>()
+  for at, part in @say("hint").split('"').list() {
+    if at % 2 == 1 { quoted.push(commands.parse(part)) }
+  }
+
+  quoted
+}
+
+// After any shift that the model accepts, a hint would still take pieces back.
+fn Player.check_that_no_shift_helps(self) {
+  for own in @placed {
+    for middle in room.left_wall..=room.right_wall {
+      for is_alone in [false, true] {
+        built = @rebuilt(Shift { piece: own.piece, middle, is_alone })
+        if built.size < @placed.size { continue }
+        var shifted = @puzzle.empty_stack()
+        for next in built { shifted.place(next) }
+        expect hints.hint(@puzzle, shifted) is some(found) and found.taken_back > 0
+      }
+    }
+  }
 }
 
 test "a player's own stacks are shown as the model says, and hints finish them" (
