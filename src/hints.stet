@@ -4,7 +4,7 @@
 import ./pieces { Piece }
 import ./placement { Placement }
 import ./puzzles { Puzzle }
-import ./room { left_wall, right_wall }
+import ./room { left_wall, right_wall, tabletop }
 import ./shifts { Shift }
 import ./stack { Stack }
 
@@ -70,6 +70,7 @@ fn known_move(puzzle: Puzzle, take stack: Stack) -> Placement? {
 fn searched_move(puzzle: Puzzle, edit stack: Stack) -> Placement? {
   books = puzzle.books.filter(each => stack.find(each) is none)
   if books.size > max_books_searched or stack.find(:teacup) is not none { return none }
+  if reach_limit(stack.placed, books) < puzzle.target { return none }
 
   top = stack.placed.map(each => each.row + 1).max() else 0
   for piece in [Piece.teacup] + books {
@@ -86,6 +87,14 @@ fn searched_move(puzzle: Puzzle, edit stack: Stack) -> Placement? {
   }
 
   none
+}
+
+// No teacup can get past this. A piece goes on with nothing to hold it down, so its middle has to
+// be over its support, and each book in hand adds at most half its length.
+fn reach_limit(placed: [Placement], books: [Piece]) -> Int {
+  var farthest = tabletop.right
+  for each in placed { farthest = max(farthest, each.span().right) }
+  farthest + books.sum(each => each.length / 2)
 }
 
 // The lines are broken by hand, so that the move can be copied from one of them.

@@ -1,3 +1,4 @@
+import random
 import ./pieces { Piece }
 import ./puzzles
 import ./room { left_wall, right_wall }
@@ -41,4 +42,26 @@ test "a hint takes nothing from a stack that can win with its last three books" 
   var stack = puzzle.empty_stack()
   for next in puzzle.solution[..max(puzzle.books.size - 3, 0)] { stack.place(next) }
   expect check_endings(puzzle, edit stack)
+}
+
+test "no placement gets past the limit on reach, or raises it" (number: puzzles.Number, seed: u64) {
+  puzzle = puzzles.numbered(number)
+  var stack = puzzle.empty_stack(), rng = random.new(seed)
+  for _ in 0..200 {
+    in_hand = puzzle.books.filter(each => stack.find(each) is none)
+    limit = reach_limit(stack.placed, in_hand)
+    pieces = in_hand + [Piece.teacup]
+    piece = pieces[rng.below(pieces.size)]
+    row = rng.below(stack.placed.size + 1)
+
+    // The piece goes as far out as it can.
+    for middle in reverse left_wall..=right_wall {
+      stack.place(Placement { piece, middle, row }) catch _ { continue }
+      expect middle <= limit
+      expect piece is :teacup
+        or reach_limit(stack.placed, in_hand.filter(each => each != piece)) <= limit
+      if piece is :teacup or rng.below(2) == 0 { stack.take_back(rng.below(stack.placed.size) + 1) }
+      break
+    }
+  }
 }
