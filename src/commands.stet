@@ -58,12 +58,24 @@ pub spec fn spells(words: [[u8]], move: Move) -> Bool {
     }
 }
 
+// Whether the words, in lowercase, are a way to type this shift.
+pub spec fn spells_shift(words: [[u8]], shift: Shift) -> Bool {
+  words.size == (if shift.is_alone { 4 } else { 3 })
+    and words[0] == "shift"
+    and is_name_of(words[1], shift.piece)
+    and parsed_int(words[2]) == shift.middle
+    and (not shift.is_alone or words[3] == "alone")
+}
+
 pub spec fn is_name_of(word: [u8], piece: Piece) -> Bool {
   word == piece.name or word == piece.name[..1] or (word == "cup" and piece is :teacup)
 }
 
 pub fn parse(line: Str) -> Command {
   claim if succeeds and result is :place(move) { spells(line.lower_ascii().word_list(), move) }
+  claim if succeeds and result is :shift(shift) {
+    spells_shift(line.lower_ascii().word_list(), shift)
+  }
 
   lowered = line.lower_ascii()
   words = lowered.words().list()

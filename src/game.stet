@@ -103,6 +103,17 @@ pub fn Game.respond(edit self, command: Command) -> Text {
         and (old self).allows(move, next))
   }
 
+  // A shift is made if its stack could be built, and any other leaves the game as it was.
+  claim if command is :shift(shift) {
+    every after: List<Placement> {
+      if shift.leads_to(old @stack, after) { @stack.placed == after }
+    }
+  }
+
+  claim if command is :shift(shift) {
+    identical(self, old self) or shift.leads_to(old @stack, @stack.placed)
+  }
+
   // Going back takes the last pieces of the building order, if there are that many, and no others.
   claim if command is :back(count) {
     if count <= old @stack.placed.size {

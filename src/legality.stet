@@ -42,3 +42,8 @@ pub spec fn is_legal(
     and has_one_support(before, next)
     and all_stand(before + [next])
 }
+
+// Whether the pieces could be placed in this order, from an empty table.
+pub spec fn can_be_built(books: [Piece], obstacles: [Obstacle], placed: [Placement]) -> Bool {
+  every at, next in placed { is_legal(books, obstacles, placed[..at], next) }
+}
