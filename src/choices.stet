@@ -1,6 +1,8 @@
 // Finds every position that would be accepted for a piece, by trying each one.
-import ./moves { Move, Support }
+import ./legality { is_legal }
+import ./moves { Move, Support, asks_for }
 import ./pieces { Piece }
+import ./placement { Placement }
 import ./room { Position, left_wall, right_wall }
 import ./shifts { Shift }
 import ./stack { Stack }
@@ -8,8 +10,31 @@ import ./stack { Stack }
 // The middles at which a piece could go on a book, or on the table if there's none.
 pub data Opening { book: Piece?, middles: List<Position> }
 
+pub spec fn accepts_move(stack: Stack, move: Move) -> Bool {
+  any next: Placement {
+    asks_for(move, stack.placed, next)
+      and is_legal(stack.books, stack.obstacles, stack.placed, next)
+  }
+}
+
+pub spec fn accepts_shift(stack: Stack, shift: Shift) -> Bool {
+  any after: List<Placement> { shift.leads_to(stack, after) }
+}
+
 // The table comes first, and then the books in building order. Those with no room are left out.
 pub fn openings(stack: Stack, piece: Piece) -> List<Opening> {
+  claim every middle: Position {
+    accepts_move(stack, Move { piece, middle, onto: :tabletop })
+      == any each in result { each.book is none and each.middles.has(middle) }
+  }
+
+  claim every book: Piece {
+    every middle: Position {
+      accepts_move(stack, Move { piece, middle, onto: :book(book) })
+        == any each in result { each.book == book and each.middles.has(middle) }
+    }
+  }
+
   on_table = Opening { book: none, middles: placing_middles(stack, piece, :tabletop) }
   on_books = stack.placed.map(lower => Opening {
     book: lower.piece,
@@ -20,11 +45,13 @@ pub fn openings(stack: Stack, piece: Piece) -> List<Opening> {
 }
 
 fn placing_middles(stack: Stack, piece: Piece, onto: Support) -> List<Position> {
+  claim every middle: Position {
+    result.has(middle) == accepts_move(stack, Move { piece, middle, onto })
+  }
+
   var middles = List<Position>()
   for middle in left_wall..=right_wall {
-    var trial = copy stack
-    trial.place(Move { piece, middle, onto }.placement(stack)) catch _ { continue }
-    middles.push(middle)
+    if can_place(stack, Move { piece, middle, onto }) { middles.push(middle) }
   }
 
   middles
@@ -32,11 +59,29 @@ fn placing_middles(stack: Stack, piece: Piece, onto: Support) -> List<Position> 
 
 // These include the piece's present position.
 pub fn shifting_middles(stack: Stack, piece: Piece, is_alone: Bool) -> List<Position> {
+  claim every middle: Position {
+    result.has(middle) == accepts_shift(stack, Shift { piece, middle, is_alone })
+  }
+
   var middles = List<Position>()
   for middle in left_wall..=right_wall {
-    _ = Shift { piece, middle, is_alone }.applied_to(stack) catch _ { continue }
-    middles.push(middle)
+    if can_shift(stack, Shift { piece, middle, is_alone }) { middles.push(middle) }
   }
 
   middles
+}
+
+fn can_place(stack: Stack, move: Move) -> Bool {
+  claim result == accepts_move(stack, move)
+
+  var trial = copy stack
+  trial.place(move.placement(stack)) catch _ { return false }
+  true
+}
+
+fn can_shift(stack: Stack, shift: Shift) -> Bool {
+  claim result == accepts_shift(stack, shift)
+
+  _ = shift.applied_to(stack) catch _ { return false }
+  true
 }
