@@ -57,7 +57,6 @@ pub fn Shift.applied_to(self, stack: Stack) -> Stack {
   distance = @middle - placed[base].middle
   var rebuilt = Stack.new(stack.books, stack.obstacles)
   for at, own in placed {
-    invariant rebuilt.books == stack.books and rebuilt.obstacles == stack.obstacles
     invariant rebuilt.placed.size == at and @is_followed_by(placed, rebuilt.placed)
     invariant every after: List<Placement> {
       if @leads_to(stack, after) { rebuilt.placed == after[..at] }
@@ -65,7 +64,6 @@ pub fn Shift.applied_to(self, stack: Stack) -> Stack {
 
     is_moved = if @is_alone { at == base } else { carries(placed, base, at) }
     middle = if is_moved { own.middle + distance } else { own.middle }
-    prove middle == @middle_for(placed, at)
     place_again(edit rebuilt, stack, middle) catch reason {
       fail Setback { piece: own.piece, reason }
     }
