@@ -38,22 +38,43 @@ Solved! The tea stands 14 inches past the table's edge. Type next for another.
 ```
 
 `total` is the weight of a piece and all that it carries, `center` is their center of weight, and
-`margin` is how far that is from the point where it would tip. `help` lists the other commands, such
-as `undo` and `hint`.
+`margin` is how far that is from the point where it would tip.
+
+You can adjust a stack without rebuilding it:
+
+    shift folio 1         move the Folio's middle to 1, with all that it carries
+    shift folio 1 alone   move only the Folio
+    where teacup          list where the teacup can go, or shift to if it's placed
+    back 2                take back the last two pieces of the building order
+    undo                  reverse the latest placement, shift or back
+
+A shift is made only if the stack could have been built that way, in the same order and with each
+piece on the same support. `help` lists the other commands, such as `hint`.
 
 ## What's proved
 Each of these stops somewhere, and says where. What lies beyond is only tested.
-- **The stack stands** after every placement and every undo, by exact arithmetic. Taken as a whole,
-  it never has its center of weight past the table's edge. No piece floats, rests on two others, or
+- **The stack stands,** by exact arithmetic. However you place, shift, go back or undo, it could be
+  built from an empty table in its building order, standing at every stage. Taken as a whole, it
+  never has its center of weight past the table's edge. No piece floats, rests on two others, or
   passes through another piece, a wall or an obstacle. The shapes of the obstacles are only tested.
 - **A move goes where you send it.** A line that's read as a move names that piece, position and
   support. A piece that's sent `on BOOK` rests on that book or is refused, and a lowered one lands
   on the highest piece below it. That every well-formed line is understood is only tested.
 - **A move is made exactly when it's legal:** the piece is one of the puzzle's and still in hand, it
   hits nothing, every piece has one support, and everything stands. Touching isn't hitting. A
-  refused move leaves the game as it was, and so do `hint`, `look`, `help` and `puzzles`. `undo`
-  takes back just the latest piece, and opening a puzzle clears the table. Reading those commands is
-  only tested.
+  refused move leaves the game as it was, and so do `where`, `hint`, `look`, `help` and `puzzles`.
+  Reading those commands is only tested.
+- **A shift is made exactly when its stack could be built,** with the piece where you send it, its
+  load moved as far unless it's alone, and every piece keeping its support and its place in the
+  order. Any other shift leaves the game as it was. A line that's read as a shift names that piece
+  and position, and says `alone` just when it's meant. Which piece a refusal names, and why, is only
+  tested.
+- **`where` finds exactly the positions that would be accepted,** on each support or for each kind
+  of shift. Putting them into its answer, in order and as ranges, is only tested.
+- **`undo` restores exactly the stack** from before the latest placement, shift or `back` that isn't
+  reversed yet. Commands that change nothing don't count. `back` takes just the last pieces of the
+  order, and restarting or opening a puzzle clears the table and leaves nothing to undo. Reading
+  those commands, and what they say they did, is only tested.
 - **The margins are true.** Every piece in the stack, or in one that's refused for tipping, gets its
   true support, total weight, center of weight, margin and tipping point. Of such a list, the
   closest call has the least margin, and the book that's picked as tipping is the highest that
@@ -70,14 +91,19 @@ Each of these stops somewhere, and says where. What lies beyond is only tested.
 - What's shown of a stack is compared with a separate model: every character of the picture, every
   cell of the table, and the words about the closest call, a tip or a win. That's done for every
   move of a piece in hand at each stage of each solution, for tall towers, and for random play.
+  The model also checks every shift of each finished solution, `where` for each piece at each stage,
+  and shifts, `where`, `back` and `undo` in random play.
 - Following the hints wins. In every way to place a solution's last three books, a hint keeps a
-  stack that can still win.
+  stack that can still win. In random play, a hint says `back` only if no shift would do.
+- A hint takes under two seconds on the slowest stacks that a random search found, which take about
+  a quarter of a second.
 - The program passes each line to the game and prints its answer, in under 80 columns.
 
 Overflow and indexes that the compiler doesn't prove safe are checked at run time.
 
 ## The code
 src/legality.stet states the rules, src/stack.stet enforces them, and src/balance.stet has the
-physics. src/moves.stet finds the placement that a move asks for, and `Game.respond` in
-src/game.stet states what each command does. src/play.tests plays the game against the model. To add
-a puzzle, put it in src/puzzles.stet, with a building order that reaches its target.
+physics. src/moves.stet finds the placement that a move asks for, src/shifts.stet rebuilds a stack
+for a shift, and src/choices.stet tries every position for `where`. `Game.respond` in src/game.stet
+states what each command does. src/play.tests plays the game against the model. To add a puzzle, put
+it in src/puzzles.stet, with a building order that reaches its target.

@@ -1,6 +1,6 @@
 // Hints finish the player's stack with what's left of the puzzle's known solution, or else by a
 // search of its last few moves. Earlier than that, they may send a player back from another route
-// that would also have worked.
+// that would also have worked. Before they do, they try each shift of the stack.
 import ./pieces { Piece }
 import ./placement { Placement }
 import ./puzzles { Puzzle }
