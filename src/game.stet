@@ -350,7 +350,7 @@ fn Game.verdict(self, cup: Placement) -> Text {
 
   if cup.middle >= @puzzle().target { return @congratulations(cup) }
   shortfall = (@puzzle().target - cup.middle).with_noun("inch", "inches")
-  "The tea is safe, but {shortfall} short of the goal. Type undo to try again."
+  "The tea is safe, but {shortfall} short of the goal. Try where, shift or back."
 }
 
 // This is the one place that says "Solved!". Its lines are broken by hand, since a proof can't tell

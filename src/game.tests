@@ -15,7 +15,7 @@ fn answer_to(number: puzzles.Number, lines: Str) -> Text {
 
 test "only a teacup at the target wins" {
   var game = Game.new(1)
-  expect game.play("j -2, t 3").ends_with("1 inch short of the goal. Type undo to try again.")
+  expect game.play("j -2, t 3").ends_with("1 inch short of the goal. Try where, shift or back.")
   expect not game.play("puzzles").contains("solved")
   expect game.play("undo, t 4").contains("Solved! The tea stands 4 inches past")
   expect game.play("restart, puzzles").lines()[0].ends_with("solved")

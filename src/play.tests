@@ -242,7 +242,7 @@ fn Player.check_status(self, answer: Str) {
 fn Player.verdict(self, reach: Int) -> Text {
   if reach < @puzzle.target {
     short = (@puzzle.target - reach).with_noun("inch", "inches")
-    return "The tea is safe, but {short} short of the goal. Type undo to try again."
+    return "The tea is safe, but {short} short of the goal. Try where, shift or back."
   }
 
   is_last = @puzzle == puzzles.all.last()
