@@ -12,6 +12,7 @@ pub type Command =
   | shift(Shift)
   | ask_where(Piece)
   | back(Count)
+  | back_piece(Piece)
   | undo
   | restart
   | hint
@@ -29,6 +30,7 @@ pub type Mistake =
   | bad_support
   | bad_shift
   | bad_where
+  | bad_back
   | bad_count
   | bad_puzzle
 
@@ -41,6 +43,7 @@ pub fn Mistake.advice(self) -> Text {
     :bad_support => "Only a support can follow the number, as in \"on atlas\" or \"on table\"."
     :bad_shift => "Type it as in \"shift folio 1\" or \"shift folio 1 alone\"."
     :bad_where => "Ask about one piece, as in \"where teacup\"."
+    :bad_back => "Give one piece or one count, as in \"back missal\" or \"back 2\"."
     :bad_count => "Say how many pieces to take back, from 1 up, as in \"back 2\"."
     :bad_puzzle => "The puzzles are numbered from 1 to {puzzles.count}."
   }
@@ -84,7 +87,7 @@ pub fn parse(line: Str) -> Command {
     ["shift", ..] => :shift(parse_shift(words[1..]))
     ["where", name] => :ask_where(piece_named(name) else fail Mistake.unknown_piece)
     ["where", ..] => fail Mistake.bad_where
-    ["back", ..] => :back(parse_count(words[1..]))
+    ["back", ..] => parse_back(words[1..])
     ["undo"] | ["u"] => :undo
     ["restart"] => :restart
     ["hint"] => :hint
@@ -100,11 +103,12 @@ pub fn parse(line: Str) -> Command {
   }
 }
 
-fn parse_count(words: [Str]) -> Count {
-  if words.is_empty() { return 1 }
-  [word] = words else fail Mistake.bad_count
-  number = word.to_int() else fail Mistake.bad_count
-  Count.of(number) else fail Mistake.bad_count
+fn parse_back(words: [Str]) -> Command {
+  if words.is_empty() { return :back(1) }
+  [word] = words else fail Mistake.bad_back
+  if piece_named(word) is some(piece) { return :back_piece(piece) }
+  number = word.to_int() else fail Mistake.bad_back
+  :back(Count.of(number) else fail Mistake.bad_count)
 }
 
 fn parse_puzzle(word: Str) -> puzzles.Number {

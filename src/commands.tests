@@ -37,9 +37,22 @@ test "numbers are checked as they come in" {
 }
 
 test "back takes one count, from 1 up" {
-  expect parse(
-    "back {each("0", "-1", "two", "1.5", "1 2", "99999999999999999999")}"
-  ) fails :bad_count
+  expect parse("back {each("0", "-1")}") fails :bad_count
+  expect parse("back {each("two", "1.5", "1 2", "99999999999999999999")}") fails :bad_back
+}
+
+test "back takes any name of any piece" {
+  piece = each(Piece.all)
+  name = each(piece.title, piece.name, piece.letter(), piece.name[..1])
+  expect parse("back {name}") == :back_piece(piece)
+}
+
+expect parse("BACK cup") == :back_piece(:teacup)
+
+test "back with anything else gets advice that shows both forms" {
+  expect parse("back {each("table", "missal 2", "2 missal", "m a", "m alone")}") fails :bad_back
+  expect Mistake.bad_back.advice()
+    == `Give one piece or one count, as in "back missal" or "back 2".`
 }
 
 test "any shift can be typed" (piece: Piece, middle: Position) {

@@ -11,9 +11,10 @@ import ./picture { Pivot }
 import ./pieces { Piece }
 import ./placement { Placement }
 import ./puzzles { Puzzle }
+import ./removals
 import ./report
 import ./shifts { Shift }
-import ./stack { Refusal, Stack }
+import ./stack { Refusal, Setback, Stack }
 
 const line_width = 78.0
 const nothing_to_take_back = "There's nothing to take back."
@@ -37,6 +38,7 @@ const help = """
   shift f 1 alone   move only the Folio
   where t           list where the teacup can go, or shift to if it's placed
   back, back 2      take back the last piece that went on, or the last two
+  back missal       take back the Missal, with all that it carries
   undo, u           reverse the latest placement, shift or back
   restart           clear the table
   hint              suggest a placement
@@ -49,6 +51,7 @@ const help = """
   stands if the center of weight of it and its load is over its support, and
   exactly on the end will do. The stack has to stand after every placement.
   A shift is made if the stack could have been built that way, in that order.
+  You can take back a piece if the rest could have been built without it.
   You may touch lamps, shelves and walls, but they hold nothing up or down.
 
   Books are drawn by weight: [--light--] [==middling==] [##heavy##]. Under the
@@ -165,6 +168,7 @@ pub fn Game.respond(edit self, command: Command) -> Text {
     :shift(shift) => @shift(shift)
     :ask_where(piece) => @choices(piece)
     :back(count) => @back(count)
+    :back_piece(piece) => @back_piece(piece)
     :undo => @undo()
     :restart => @open(@number)
     :hint => @hint()
@@ -241,20 +245,21 @@ fn Game.explanation(self, piece: Piece, reason: Refusal) -> Text {
   ])
 }
 
+fn Game.rebuilding_refusal(self, setback: Setback) -> Text {
+  paragraphs([
+    "Built that way, the stack fails when the {setback.piece.title} goes on.",
+    @explanation(setback.piece, setback.reason),
+    "The stack is as it was.",
+  ])
+}
+
 fn Game.shift(edit self, shift: Shift) -> Text {
   piece = shift.piece
   if not @stack.offers(piece) { return report.refusal(piece, :not_offered) }
-  own = @stack.find(piece) else return "The {piece.title} isn't in the stack."
+  own = @stack.find(piece) else return not_in_stack(piece)
   if own.middle == shift.middle { return "The {piece.title} is there already." }
 
-  changed = shift.applied_to(@stack) catch setback {
-    return paragraphs([
-      "Built that way, the stack fails when the {setback.piece.title} goes on.",
-      @explanation(setback.piece, setback.reason),
-      "The stack is as it was.",
-    ])
-  }
-
+  changed = shift.applied_to(@stack) catch setback { return @rebuilding_refusal(setback) }
   @change_to(changed)
   paragraphs(["You shift the {piece.title} to {shift.middle}.", @status()])
 }
@@ -276,11 +281,20 @@ fn Game.back(edit self, count: Count) -> Text {
     return "You can take back no more than {@stack.placed.size.with_noun("piece")}."
   }
 
-  taken = if count == 1 { "the {last.piece.title}" } else { "{count} pieces" }
   var changed = copy @stack
   changed.take_back(count)
   @change_to(changed)
-  paragraphs(["You take back {taken}.", @status()])
+  paragraphs([taken_back(last.piece, count), @status()])
+}
+
+fn Game.back_piece(edit self, piece: Piece) -> Text {
+  if not @stack.offers(piece) { return report.refusal(piece, :not_offered) }
+  if @stack.find(piece) is none { return not_in_stack(piece) }
+
+  changed = removals.without(@stack, piece) catch setback { return @rebuilding_refusal(setback) }
+  count = @stack.placed.size - changed.placed.size
+  @change_to(changed)
+  paragraphs([taken_back(piece, count), @status()])
 }
 
 fn Game.undo(edit self) -> Text {
@@ -384,6 +398,13 @@ fn Game.puzzle_list(self) -> Text {
   }
 
   unicode.format_table(rows, [:right, :left, :left, :right]).trim_end()
+}
+
+fn not_in_stack(piece: Piece) -> Text { "The {piece.title} isn't in the stack." }
+
+// `count` includes the piece itself.
+fn taken_back(piece: Piece, count: Int) -> Text {
+  if count == 1 { "You take back the {piece.title}." } else { "You take back {count} pieces." }
 }
 
 fn paragraphs(parts: [Text]) -> Text { parts.join("\n\n") }

@@ -81,7 +81,7 @@ test "a shift can win, and the puzzle stays solved" {
   expect game.play("quit") == "Back to work, with 1 of 12 puzzles solved."
 }
 
-// The answer to a shift that fails when the last of `lines` is played.
+// The answer to a shift or a back that fails when the last of `lines` is played.
 fn setback(number: puzzles.Number, lines: Str, title: Str) -> Text {
   whole = answer_to(number, lines)
   (answer, _) = whole.cut_text("\n\nYou snatch")
@@ -188,6 +188,91 @@ test "back takes the last pieces, and undo puts them back" {
   expect game.play("undo") == "You put things back as they were.\n\n{three}"
   expect game.play("undo").starts_with("You take back the Atlas.\n\n")
 }
+
+test "back by name leaves the later pieces, and a piece that's placed again goes last" {
+  var game = Game.new(4)
+  taken = "You take back the Missal.\n\n{answer_to(4, "f -4, a 1")}"
+  expect game.play("f -4, m -9, a 1, back missal") == taken
+  expect game.play("where missal") == "The Missal can go:\non folio: -11 to -9\non atlas: -6 to 1"
+  expect game.play("m -9, back") == taken
+}
+
+test "back by name leaves another pile on the table alone" {
+  var game = Game.new(9)
+  expect game.play("h -12, g -4, b -4, back h")
+    == "You take back the Hymnal.\n\n{answer_to(9, "g -4, b -4")}"
+  expect game.play("where h") == "The Hymnal can go:\non table: -12\non bestiary: -9 to -5"
+  expect game.play("h -12, back b").starts_with("You take back the Bestiary.\n\n")
+  expect game.play("back 1") == "You take back the Hymnal.\n\n{answer_to(9, "g -4")}"
+}
+
+test "back by name takes the load too, and undo restores the building order" {
+  var game = Game.new(4)
+  built = game.play("f -4, a -4, t 4, m -4")
+  expect game.play("back atlas") == "You take back 2 pieces.\n\n{answer_to(4, "f -4, t 4")}"
+  expect game.play("undo") == "You put things back as they were.\n\n{built}"
+  expect game.play("back").starts_with("You take back the Missal.\n\n")
+  expect game.play("back").starts_with("You take back the Teacup.\n\n")
+}
+
+test "the teacup can be taken back by name, and each back takes one undo" {
+  var game = Game.new(4)
+  built = game.play("f -4, t 3, m -9")
+  for line in ["back cup", "back T"] {
+    expect game.play(line) == "You take back the Teacup.\n\n{answer_to(4, "f -4, m -9")}"
+    expect game.play("undo") == "You put things back as they were.\n\n{built}"
+  }
+
+  expect game.play("undo").starts_with("You take back the Missal.\n\n")
+}
+
+test "back by name leaves the other pieces where they were shifted to" {
+  var game = Game.new(4)
+  built = game.play("f -4, m -9, a 1")
+  expect game.play("shift folio -3, back m")
+    == "You take back the Missal.\n\n{answer_to(4, "f -3, a 2")}"
+  expect game.play("where f") == "The Folio can shift:\nwith its load: -6 to -3\nalone: -6 to -3"
+  expect game.play("undo, undo") == "You put things back as they were.\n\n{built}"
+  expect game.play("undo").starts_with("You take back the Atlas.\n\n")
+}
+
+test "a puzzle stays solved when its pieces are taken back by name" {
+  var game = Game.new(4)
+  won = game.play("f 0, m -6, a 7, t 14")
+  expect game.play("back folio").starts_with("You take back 4 pieces.\n\n")
+  expect game.stack.placed.is_empty()
+  expect game.play("undo") == "You put things back as they were.\n\n{won}"
+  expect game.play("back teacup") == "You take back the Teacup.\n\n{answer_to(4, "f 0, m -6, a 7")}"
+  expect game.play("quit") == "Back to work, with 1 of 12 puzzles solved."
+}
+
+test "back with a piece that isn't placed says why, and leaves nothing to undo" {
+  var game = Game.new(4)
+  expect game.play("back missal") == "The Missal isn't in the stack."
+  expect game.play("back hymnal") == "The Hymnal is out on loan for this puzzle."
+  expect game.play("f -4, back teacup") == "The Teacup isn't in the stack."
+  expect game.play("back s") == "The Songbook is out on loan for this puzzle."
+  expect game.play("undo").starts_with("You take back the Folio.\n\n")
+  expect game.play("undo") == "There's nothing to take back."
+}
+
+test "a counterweight can't be taken back while the rest need it" {
+  var game = Game.new(4)
+  before = game.play("f 0, m -6, a 7, t 14, look")
+  expect game.play("back missal") == setback(4, "f 0, a 7", "Atlas")
+  expect game.play("look") == before
+  expect game.play("undo").starts_with("You take back the Teacup.\n\n")
+  expect game.play("back atlas, back missal").starts_with("You take back the Missal.\n\n")
+}
+
+test "back by name is refused if the rest would stand only in another order" {
+  var game = Game.new(12)
+  expect game.play("f 0, h -8, j 6, m -3, back h") == setback(12, "f 0, j 6", "Journal")
+  expect game.play("back j, j 6, back h")
+    == "You take back the Hymnal.\n\n{answer_to(12, "f 0, m -3, j 6")}"
+}
+
+expect help.lines().any(line => line.starts_with("back missal "))
 
 test "restarting or opening a puzzle leaves nothing to undo" {
   var game = Game.new(4)

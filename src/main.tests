@@ -44,6 +44,7 @@ test "each command reaches the game as itself" with scenarios {
       ("where atlas", :ask_where(:atlas)),
       ("back", :back(1)),
       ("back 2", :back(2)),
+      ("back folio", :back_piece(:folio)),
       ("undo", :undo),
       ("u", :undo),
       ("restart", :restart),

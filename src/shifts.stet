@@ -5,13 +5,10 @@ import ./moves { Move }
 import ./pieces { Piece }
 import ./placement { Placement }
 import ./room { Position }
-import ./stack { Refusal, Stack }
+import ./stack { Refusal, Setback, Stack }
 
 // Unless it's alone, all that the piece carries moves by the same distance.
 pub data Shift { piece: Piece, middle: Position, is_alone: Bool = false }
-
-// The first piece that couldn't be placed, and why not.
-pub data Setback { piece: Piece, reason: Refusal }
 
 // Whether `after` is what the shift asks for, and could be built in this stack's room.
 pub spec fn Shift.leads_to(self, stack: Stack, after: [Placement]) -> Bool {

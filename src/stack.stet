@@ -28,6 +28,9 @@ pub type Refusal =
   | teacup_on_table
   | tips(List<Balance>)  // This holds the whole stack as it would have been.
 
+// The first piece that couldn't be placed when a stack was built again, and why not.
+pub data Setback { piece: Piece, reason: Refusal }
+
 // Whether a refusal of `next` says what's really wrong with it.
 pub spec fn is_true_reason(stack: Stack, next: Placement, reason: Refusal) -> Bool {
   placed = stack.placed
