@@ -88,18 +88,24 @@ fn Player.moves_after(self, shift: Shift) -> List<Move> {
   for own in @placed {
     distance = if moved.has(own) { shift.middle - base.middle } else { 0 }
     middle = Position.of(own.middle + distance) else break
-    support = model.load_of(@placed, own).support
-    onto = support.map(book => Support.book(book.piece)) else Support.tabletop
-    rebuilding.push(Move { piece: own.piece, middle, onto })
+    rebuilding.push(@on_its_support(own, middle))
   }
 
   rebuilding
 }
 
-// Builds the shifted stack from an empty table, as far as the first piece that can't be placed.
-fn Player.rebuilt(self, shift: Shift) -> List<Placement> {
+fn Player.on_its_support(self, own: Placement, middle: Position) -> Move {
+  support = model.load_of(@placed, own).support
+  onto = support.map(book => Support.book(book.piece)) else Support.tabletop
+  Move { piece: own.piece, middle, onto }
+}
+
+fn Player.rebuilt(self, shift: Shift) -> List<Placement> { @built_by(@moves_after(shift)) }
+
+// Builds a stack from an empty table, as far as the first piece that can't be placed.
+fn Player.built_by(self, rebuilding: [Move]) -> List<Placement> {
   var built = List<Placement>()
-  for move in @moves_after(shift) { built.push(@accepted(built, move) else break) }
+  for move in rebuilding { built.push(@accepted(built, move) else break) }
   built
 }
 
@@ -189,7 +195,25 @@ fn Player.try_back(edit self, count: Int) {
 
   @changes.push(Change { before: @placed })
   taken = @placed.split_off(@placed.size - count)
-  named = if taken is [only] { "the {only.piece.title}" } else { "{count} pieces" }
+  @check_taken_back(answer, taken)
+}
+
+fn Player.try_back_piece(edit self, piece: Piece) {
+  answer = @say("back {piece.name}")
+  base = @placed.first_where(own => own.piece == piece) else return check_refusal(answer)
+  taken = model.with_load(@placed, base)
+  rest = @placed.filter(own => not taken.has(own))
+  rebuilding = rest.map(own => @on_its_support(own, own.middle))
+  built = @built_by(rebuilding)
+  if built.size < rest.size { return @check_setback(answer, rebuilding[..built.size + 1]) }
+
+  @changes.push(Change { before: @placed })
+  @placed = rest
+  @check_taken_back(answer, taken)
+}
+
+fn Player.check_taken_back(self, answer: Str, taken: [Placement]) {
+  named = if taken is [only] { "the {only.piece.title}" } else { "{taken.size} pieces" }
   expect answer.starts_with("You take back {named}.\n\n|")
   @check_status(answer)
 }
@@ -341,6 +365,33 @@ test "every shift of a solution is answered as the model says, and can be undone
   }
 }
 
+// Taking back what's left, a piece at a time, shows its building order.
+fn Player.check_every_back_by_name(self) {
+  for piece in @offered() {
+    var trial = copy self
+    trial.try_back_piece(piece)
+    while not trial.placed.is_empty() { trial.try_back(1) }
+    while not trial.changes.is_empty() { trial.try_undo() }
+  }
+}
+
+test "back by name is answered as the model says at every stage of a solution, and can be undone" {
+  var player = Player.new(each(1..=puzzles.count))
+  for next in copy player.puzzle.solution {
+    player.try_move(lowered(next))
+    player.check_every_back_by_name()
+  }
+}
+
+test "back by name is answered as the model says in a player's own stacks" (
+  number: puzzles.Number,
+  seed: u64,
+) {
+  var player = Player.new(number), rng = random.new(seed)
+  for _ in 0..100 { player.try_move(player.random_move(edit rng)) }
+  player.check_every_back_by_name()
+}
+
 test "where lists what the model accepts, for every piece at every stage of a solution" {
   var player = Player.new(each(1..=puzzles.count))
   for next in copy player.puzzle.solution {
@@ -440,6 +491,7 @@ test "a player's own stacks are shown as the model says, and hints finish them" 
       7 => player.try_back(1 + rng.below(3))
       8..=16 => player.try_shift(player.random_shift(edit rng))
       17 => player.check_where(player.offered()[rng.below(player.offered().size)])
+      18 => player.try_back_piece(player.offered()[rng.below(player.offered().size)])
       else => player.try_move(player.random_move(edit rng))
     }
   }
