@@ -70,6 +70,11 @@ pub spec fn spells_shift(words: [[u8]], shift: Shift) -> Bool {
     and (not shift.is_alone or words[3] == "alone")
 }
 
+// Whether the words, in lowercase, are a way to take back this piece.
+pub spec fn spells_back(words: [[u8]], piece: Piece) -> Bool {
+  words.size == 2 and words[0] == "back" and is_name_of(words[1], piece)
+}
+
 pub spec fn is_name_of(word: [u8], piece: Piece) -> Bool {
   word == piece.name or word == piece.name[..1] or (word == "cup" and piece is :teacup)
 }
@@ -78,6 +83,10 @@ pub fn parse(line: Str) -> Command {
   claim if succeeds and result is :place(move) { spells(line.lower_ascii().word_list(), move) }
   claim if succeeds and result is :shift(shift) {
     spells_shift(line.lower_ascii().word_list(), shift)
+  }
+
+  claim if succeeds and result is :back_piece(piece) {
+    spells_back(line.lower_ascii().word_list(), piece)
   }
 
   lowered = line.lower_ascii()

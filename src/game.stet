@@ -5,13 +5,13 @@ import ./balance { Balance }
 import ./choices
 import ./commands { Command, Count }
 import ./hints
-import ./legality { is_legal }
+import ./legality { can_be_built, is_legal }
 import ./moves { Move, asks_for }
 import ./picture { Pivot }
 import ./pieces { Piece }
 import ./placement { Placement }
 import ./puzzles { Puzzle }
-import ./removals
+import ./removals { left_without }
 import ./report
 import ./shifts { Shift }
 import ./stack { Refusal, Setback, Stack }
@@ -126,8 +126,18 @@ pub fn Game.respond(edit self, command: Command) -> Text {
     }
   }
 
+  // Naming a piece takes just it and its load, if the rest could be built as they are.
+  claim if command is :back_piece(piece) {
+    rest = left_without(old @stack.placed, piece)
+    if can_be_built(@stack.books, @stack.obstacles, rest) {
+      @stack.placed == rest
+    } else {
+      identical(self, old self)
+    }
+  }
+
   // Each change is remembered, and nothing else is. Undo restores the stack from before the latest.
-  claim if command is :place(_) | :shift(_) | :back(_) {
+  claim if command is :place(_) | :shift(_) | :back(_) | :back_piece(_) {
     if @stack == old @stack { identical(self, old self) } else { @is_one_change_after(old self) }
   }
 
