@@ -2,7 +2,9 @@
 // the rules use. If the rules forgot a weight or counted one twice, these would fail.
 import ./balance { bears, stands, torque, torque_from }
 import ./legality { is_legal }
+import ./pieces { Piece }
 import ./placement { Placement }
+import ./removals { left_without }
 import ./room { Obstacle, left_wall, right_wall }
 import ./stack { Stack, every_stage_stands }
 
@@ -95,6 +97,17 @@ pub proof fn nothing_floats(stack: Stack, own: Placement) {
         and lower.row == own.row - 1
         and 2 * (own.middle - lower.middle).abs() < own.piece.length + lower.piece.length
     }
+  }
+}
+
+// Taking back a piece by name moves nothing, and takes another only with the book that it lies on.
+pub proof fn only_a_piece_and_its_load_are_taken(stack: Stack, piece: Piece) {
+  spec rest = left_without(stack.placed, piece)
+  claim every own in rest { stack.placed.has(own) and own.piece != piece }
+  claim every own in stack.placed {
+    rest.has(own)
+      or own.piece == piece
+      or any lower in stack.placed { own.rests_on(lower) and not rest.has(lower) }
   }
 }
 

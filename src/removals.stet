@@ -13,6 +13,12 @@ pub spec fn left_without(placed: [Placement], piece: Piece) -> [Placement] {
 
 // Those of the first `count` placements that the one at `base` doesn't bear.
 pub spec fn not_borne(placed: [Placement], base: Int, count: Int) -> [Placement] {
+  claim if count <= placed.size {
+    every own: Placement {
+      result.has(own) == any at in 0..count { placed[at] == own and not bears(placed, base, at) }
+    }
+  }
+
   decreases max(count, 0)
 
   last = placed.get(count - 1) else return []
