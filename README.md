@@ -46,10 +46,13 @@ You can adjust a stack without rebuilding it:
     shift folio 1 alone   move only the Folio
     where teacup          list where the teacup can go, or shift to if it's placed
     back 2                take back the last two pieces of the building order
+    back missal           take back the Missal, with all that it carries
     undo                  reverse the latest placement, shift or back
 
 A shift is made only if the stack could have been built that way, in the same order and with each
-piece on the same support. `help` lists the other commands, such as `hint`.
+piece on the same support. Likewise, a piece is taken back by name only if the rest could have been
+built without it, so a counterweight stays until you've moved or taken back what needs it. `help`
+lists the other commands, such as `hint`.
 
 ## What's proved
 Each of these stops somewhere, and says where. What lies beyond is only tested.
@@ -69,10 +72,14 @@ Each of these stops somewhere, and says where. What lies beyond is only tested.
   order. Any other shift leaves the game as it was. A line that's read as a shift names that piece
   and position, and says `alone` just when it's meant. Which piece a refusal names, and why, is only
   tested.
+- **`back missal` takes just that piece and its load,** and leaves the rest where they are and in
+  their order. It's done exactly when the rest could be built that way, and otherwise leaves the
+  game as it was. A line that's read as such a `back` names that piece. What it says it took, and
+  which piece a refusal names and why, are only tested.
 - **`where` finds exactly the positions that would be accepted,** on each support or for each kind
   of shift. Putting them into its answer, in order and as ranges, is only tested.
 - **`undo` restores exactly the stack** from before the latest placement, shift or `back` that isn't
-  reversed yet. Commands that change nothing don't count. `back` takes just the last pieces of the
+  reversed yet. Commands that change nothing don't count. `back 2` takes just the last pieces of the
   order, and restarting or opening a puzzle clears the table and leaves nothing to undo. Reading
   those commands, and what they say they did, is only tested.
 - **The margins are true.** Every piece in the stack, or in one that's refused for tipping, gets its
@@ -91,8 +98,8 @@ Each of these stops somewhere, and says where. What lies beyond is only tested.
 - What's shown of a stack is compared with a separate model: every character of the picture, every
   cell of the table, and the words about the closest call, a tip or a win. That's done for every
   move of a piece in hand at each stage of each solution, for tall towers, and for random play.
-  The model also checks every shift of each finished solution, `where` for each piece at each stage,
-  and shifts, `where`, `back` and `undo` in random play.
+  The model also checks every shift of each finished solution, `where` and `back` for each piece at
+  each stage, and shifts, `where`, both forms of `back` and `undo` in random play.
 - Following the hints wins. In every way to place a solution's last three books, a hint keeps a
   stack that can still win. In random play, a hint says `back` only if no shift would do.
 - A hint takes under two seconds on the slowest stacks that a random search found, which take about
@@ -104,6 +111,7 @@ Overflow and indexes that the compiler doesn't prove safe are checked at run tim
 ## The code
 src/legality.stet states the rules, src/stack.stet enforces them, and src/balance.stet has the
 physics. src/moves.stet finds the placement that a move asks for, src/shifts.stet rebuilds a stack
-for a shift, and src/choices.stet tries every position for `where`. `Game.respond` in src/game.stet
-states what each command does. src/play.tests plays the game against the model. To add a puzzle, put
-it in src/puzzles.stet, with a building order that reaches its target.
+for a shift, src/removals.stet rebuilds it without a piece, and src/choices.stet tries every
+position for `where`. `Game.respond` in src/game.stet states what each command does. src/play.tests
+plays the game against the model. To add a puzzle, put it in src/puzzles.stet, with a building order
+that reaches its target.
