@@ -55,42 +55,41 @@ built without it, so a counterweight stays until you've moved or taken back what
 lists the other commands, such as `hint`.
 
 ## What's proved
-Each of these stops somewhere, and says where. What lies beyond is only tested.
+The proofs cover what the game does with a command, and the numbers that it works out. Reading what
+you type and printing the answer (the picture, the table, the lists and the words) are only tested,
+except where a rule below says otherwise.
 - **The stack stands,** by exact arithmetic. However you place, shift, go back or undo, it could be
   built from an empty table in its building order, standing at every stage. Taken as a whole, it
   never has its center of weight past the table's edge. No piece floats, rests on two others, or
   passes through another piece, a wall or an obstacle. The shapes of the obstacles are only tested.
-- **A move goes where you send it.** A line that's read as a move names that piece, position and
-  support. A piece that's sent `on BOOK` rests on that book or is refused, and a lowered one lands
-  on the highest piece below it. That every well-formed line is understood is only tested.
-- **A move is made exactly when it's legal:** the piece is one of the puzzle's and still in hand, it
-  hits nothing, every piece has one support, and everything stands. Touching isn't hitting. A
-  refused move leaves the game as it was, and so do `where`, `hint`, `look`, `help` and `puzzles`.
-  Reading those commands is only tested.
-- **A shift is made exactly when its stack could be built,** with the piece where you send it, its
-  load moved as far unless it's alone, and every piece keeping its support and its place in the
-  order. Any other shift leaves the game as it was. A line that's read as a shift names that piece
-  and position, and says `alone` just when it's meant. Which piece a refusal names, and why, is only
-  tested.
+- **A piece goes where you send it,** or is refused. Sent `on BOOK`, it rests on that book, and with
+  no support named, it lands on the highest piece below it.
+- **A piece is placed exactly when that's legal:** it's one of the puzzle's and still in hand, it
+  hits nothing, every piece has one support, and everything stands. Touching isn't hitting.
+- **A shift is made exactly when the new stack could be built.** The piece goes where you send it,
+  and its load moves as far unless you say `alone`. Every piece keeps its support and its place in
+  the building order.
 - **`back missal` takes just that piece and its load,** and leaves the rest where they are and in
-  their order. It's done exactly when the rest could be built that way, and otherwise leaves the
-  game as it was. A line that's read as such a `back` names that piece. What it says it took, and
-  which piece a refusal names and why, are only tested.
-- **`where` finds exactly the positions that would be accepted,** on each support or for each kind
-  of shift. Putting them into its answer, in order and as ranges, is only tested.
+  their order. It's done exactly when the rest could be built that way. `back 2` takes just the last
+  two pieces of the order.
 - **`undo` restores exactly the stack** from before the latest placement, shift or `back` that isn't
-  reversed yet. Commands that change nothing don't count. `back 2` takes just the last pieces of the
-  order, and restarting or opening a puzzle clears the table and leaves nothing to undo. Reading
-  those commands, and what they say they did, is only tested.
-- **The margins are true.** Every piece in the stack, or in one that's refused for tipping, gets its
-  true support, total weight, center of weight, margin and tipping point. Of such a list, the
-  closest call has the least margin, and the book that's picked as tipping is the highest that
-  tips. Putting them into the table and the messages is only tested.
-- **The stack's reason for a refusal is true.** Its wording is only tested, and so is the reason
-  that's given when the book after `on` is missed or isn't there.
-- **You win exactly when the teacup is at the target** or beyond. The puzzle is then marked as
-  solved for the rest of the sitting, and the answer says "Solved!" with the teacup's distance. That
-  message is never made for a teacup that's short. That no other text says "Solved!" is only tested.
+  reversed yet, with its building order. Restarting or opening a puzzle clears the table and leaves
+  nothing to undo.
+- **A refused placement, shift or `back` changes nothing,** and neither do `where`, `hint`, `look`,
+  `help` and `puzzles`.
+- **`where` finds exactly the positions that would be accepted,** on each support or for each kind
+  of shift.
+- **The margins are exact,** as are each piece's total weight and center of weight, in your stack
+  and in a placement that would tip. A margin runs to the table's edge for a book on the table, and
+  otherwise to the nearer end of the book below, even if the piece doesn't reach that end. The piece
+  that's closest to tipping has the least margin, and if several would tip, the highest is picked.
+- **A placement is refused for a true reason.** The reason is only tested when the book after `on`
+  is missed or isn't there. So is all that's said of a refused shift or `back`.
+- **You win exactly when the teacup is at the target** or beyond. The puzzle then counts as solved
+  until you quit, and the answer says "Solved!" with the teacup's distance. That nothing else says
+  "Solved!" is only tested.
+- **A placement, a shift or a `back` by name uses the piece that you typed,** and any position,
+  support or `alone` that you gave. Recognizing the kind of command is only tested.
 
 ## What's only tested
 - Each target is reached by replaying its stored building order through the rules. With up to four
