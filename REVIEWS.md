@@ -31,3 +31,25 @@ For the owner to decide. These follow NOTES.md, so they aren't bugs:
    ticket accepted this limit with four or more books in hand.
 3. **A tipping point can lie beyond the piece.** In puzzle 4, after `f 0`, `m -3`, the Missal would
    tip "left at -8", though it ends at -6. An earlier ticket accepted this too.
+
+## 2027-01-08, of 514f9ae (a second look: pictures, refusals and hints)
+
+**No bug found.**
+
+What I tried on the built program, where the review above didn't look:
+- About 416,000 pictures from all twelve puzzles, against a model of my own. It checked every
+  character of each piece, the seams, the `^`, the goal line, that no lamp is missing and that empty
+  air is empty. For an accepted move it also checked the closest call, the shortfall and "Solved!".
+- The words of about 291,000 refusals: 184,000 shifts, 10,000 of `back` by name and 97,000
+  placements. Each gave a true reason, and each tip had the right piece, point and fractions.
+- About 18,800 hints with up to three books in hand, on and off the stored solutions, against a
+  search with no cut-off. None took apart a stack that could win, missed a shift that would do, said
+  `alone` without need, or went back past a stage that could win with three books or fewer.
+- All twelve puzzles in one sitting by `next`, then `next` past the last, `puzzles`, reopening one,
+  `undo` and `quit`. Also `hint` after a win, and after taking the win back.
+- Live play on a terminal and through pipes: a line that arrives in two parts, and Ctrl-D at the
+  start and in the middle of a line. Each answer came without waiting for more input.
+- A line of 100 MB, three million words, bad UTF-8, a byte order mark, a no-break space, an arrow
+  key, and numbers such as `-2.5` and `0x0`. Each got one line of advice, and the game went on.
+
+Nothing new for the owner to decide. The three points above still stand.
