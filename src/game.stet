@@ -6,6 +6,7 @@ import ./choices
 import ./commands { Command, Count }
 import ./hints
 import ./legality { can_be_built, is_legal }
+import ./margins
 import ./moves { Move, asks_for }
 import ./picture { Pivot }
 import ./pieces { Piece }
@@ -248,7 +249,7 @@ fn Game.refusal(self, piece: Piece, reason: Refusal) -> Text {
 fn Game.explanation(self, piece: Piece, reason: Refusal) -> Text {
   explanation = report.refusal(piece, reason)
   :tips(outcome) = reason else return wrapped(explanation)
-  tipping = report.highest_tipping(outcome)
+  tipping = margins.highest_tipping(outcome)
   paragraphs([
     @view(outcome, Pivot { position: tipping.pivot, row: tipping.own.row }),
     wrapped("{explanation} The ^ marks the tipping point."),
@@ -357,7 +358,10 @@ fn Game.status(self) -> Text {
 
   balances = @stack.balances()
   var parts: List<Text> = [@view(balances)]
-  if report.weakest(balances) is some(weakest) { parts.push(wrapped(report.closest_call(weakest))) }
+  if margins.weakest(balances) is some(weakest) {
+    parts.push(wrapped(margins.closest_call(weakest)))
+  }
+
   if @stack.find(:teacup) is some(cup) { parts.push(@verdict(cup)) }
   paragraphs(parts)
 }
@@ -365,7 +369,7 @@ fn Game.status(self) -> Text {
 fn Game.view(self, balances: [Balance], pivot: Pivot? = none) -> Text {
   paragraphs([
     picture.draw(@puzzle(), balances.map(each => each.own), pivot),
-    report.margins(@stack.books, balances),
+    margins.tabulated(@stack.books, balances),
   ])
 }
 

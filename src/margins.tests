@@ -29,7 +29,7 @@ test "a fraction reads back as the same number" (numerator: i16, weight: u8) {
 
 test "the table has each margin and tipping point, and what's still in hand" {
   built = seesaw(3)
-  expect margins(built.books, built.balances()) == """
+  expect tabulated(built.books, built.balances()) == """
             in  oz  at  on     total  center  margin  would tip
     Missal   6  40  -6  F         40      -6       2  left at -8
     Atlas   14  24   7  F         24       7       1  right at 8
@@ -50,16 +50,16 @@ test "a tie for the closest call goes to the piece that was placed first" {
   expect weakest(seesaw(4).balances())?.own.piece == :atlas  // The teacup has no margin either.
 }
 
-fn refusal_of(take built: Stack, next: Placement) -> Text {
-  built.place(next) catch reason { return refusal(next.piece, reason) }
+fn tip_of(take built: Stack, next: Placement) -> Text {
+  built.place(next) catch :tips(outcome) { return tip(highest_tipping(outcome)) }
   "accepted"
 }
 
 test "a refusal names the highest book that would tip, and where" {
-  expect refusal_of(seesaw(1), Placement { piece: :atlas, middle: 7, row: 1 })
+  expect tip_of(seesaw(1), Placement { piece: :atlas, middle: 7, row: 1 })
     == "The Folio would tip to the right over the table's edge (at 0). "
       + "With its load, its center of weight would be at 3 9/11, which is 3 9/11 in too far."
-  expect refusal_of(seesaw(1), Placement { piece: :atlas, middle: 9, row: 1 })
+  expect tip_of(seesaw(1), Placement { piece: :atlas, middle: 9, row: 1 })
     == "The Atlas would tip to the right over the end of the Folio (at 8). "
       + "Its center of weight would be at 9, which is 1 in too far."
 }
