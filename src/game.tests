@@ -164,7 +164,9 @@ test "where lists both kinds of shift for a placed piece" {
 test "help and the answer to a piece that's placed already point to shift, where and back" {
   expect answer_to(12, "e -4, e 0")
     == "The Encyclopedia is already in the stack. Try where, shift or back to move it."
-  for word in ["shift", "where", "back"] { expect help.lines().any(line => line.starts_with(word)) }
+  for word in ["shift", "where", "back"] {
+    expect manual.help.lines().any(line => line.starts_with(word))
+  }
 }
 
 test "back leaves the other pieces where they were shifted to" {
@@ -272,7 +274,7 @@ test "back by name is refused if the rest would stand only in another order" {
     == "You take back the Hymnal.\n\n{answer_to(12, "f 0, m -3, j 6")}"
 }
 
-expect help.lines().any(line => line.starts_with("back missal "))
+expect manual.help.lines().any(line => line.starts_with("back missal "))
 
 test "restarting or opening a puzzle leaves nothing to undo" {
   var game = Game.new(4)
