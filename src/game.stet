@@ -130,6 +130,11 @@ pub fn Game.respond(edit self, command: Command) -> Text {
 
   match command {
     :place(move) => @place(move)
+
+    // The stack checks this for a placement, along with its other rules.
+    :shift(Shift { piece, .. }) | :ask_where(piece) | :back_piece(piece)
+      if not @stack.offers(piece) => report.on_loan(piece)
+
     :shift(shift) => @shift(shift)
     :ask_where(piece) => @choices(piece)
     :back(count) => @back(count)
@@ -199,7 +204,6 @@ fn Game.change_to(edit self, take changed: Stack) {
 
 fn Game.shift(edit self, shift: Shift) -> Text {
   piece = shift.piece
-  if not @stack.offers(piece) { return report.on_loan(piece) }
   own = @stack.find(piece) else return report.not_in_stack(piece)
   if own.middle == shift.middle { return report.there_already(piece) }
 
@@ -209,7 +213,6 @@ fn Game.shift(edit self, shift: Shift) -> Text {
 }
 
 fn Game.choices(self, piece: Piece) -> Text {
-  if not @stack.offers(piece) { return report.on_loan(piece) }
   if @stack.find(piece) is none {
     return report.placing_choices(piece, choices.openings(@stack, piece))
   }
@@ -230,7 +233,6 @@ fn Game.back(edit self, count: Count) -> Text {
 }
 
 fn Game.back_piece(edit self, piece: Piece) -> Text {
-  if not @stack.offers(piece) { return report.on_loan(piece) }
   if @stack.find(piece) is none { return report.not_in_stack(piece) }
 
   changed = removals.without(@stack, piece) catch setback {
