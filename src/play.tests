@@ -37,23 +37,6 @@ fn Player.supports(self) -> List<Support> {
   @placed.map(each => Support.book(each.piece)) + [Support.highest, :tabletop]
 }
 
-// Lowers the piece from high above, a row at a time, until it meets what it was sent on.
-fn landing(placed: [Placement], move: Move) -> Placement? {
-  for row in reverse 0..=placed.size {
-    own = Placement { piece: move.piece, middle: move.middle, row }
-    below = model.neighbors(placed, own, row - 1)
-    has_landed = match move.onto {
-      :highest => row == 0 or not below.is_empty()
-      :tabletop => row == 0
-      :book(piece) => below.any(each => each.piece == piece)
-    }
-
-    if has_landed { return own }
-  }
-
-  none
-}
-
 fn Player.try_move(edit self, move: Move) {
   answer = @say(
     "{move.piece.name} {move.middle}" + match move.onto {
@@ -63,58 +46,19 @@ fn Player.try_move(edit self, move: Move) {
     }
   )
 
-  next = landing(@placed, move) else return check_refusal(answer)
+  next = model.landing(@placed, move) else return check_refusal(answer)
+  if not @offered().has(next.piece) { return check_refusal(answer) }
+
   all = @placed + [next]
-  if not @offered().has(next.piece) or not all.all(own => model.fits(@puzzle.obstacles, all, own)) {
-    return check_refusal(answer)
+  match model.outcome_of(@puzzle.obstacles, all) {
+    :misfit => check_refusal(answer)
+    :tips(highest) => @check_tip(answer, all, highest)
+    :stands => {
+      @changes.push(Change { before: @placed, undone: "You take back the {move.piece.title}." })
+      @placed = all
+      @check_status(answer)
+    }
   }
-
-  tipping = all.map(own => model.load_of(all, own)).filter(load => not load.stands())
-  if tipping.max_by(load => load.own.row) is some(highest) {
-    return @check_tip(answer, all, highest)
-  }
-
-  @changes.push(Change { before: @placed, undone: "You take back the {move.piece.title}." })
-  @placed = all
-  @check_status(answer)
-}
-
-// The moves that would build the shifted stack, each piece on the support that it has now. They
-// stop short of a middle that's outside the room, which can't be typed.
-fn Player.moves_after(self, shift: Shift) -> List<Move> {
-  base = @placed.first_where(each => each.piece == shift.piece) else panic("it's placed")
-  moved: List<Placement> = if shift.is_alone { [base] } else { model.with_load(@placed, base) }
-  var rebuilding = List<Move>()
-  for own in @placed {
-    distance = if moved.has(own) { shift.middle - base.middle } else { 0 }
-    middle = Position.of(own.middle + distance) else break
-    rebuilding.push(@on_its_support(own, middle))
-  }
-
-  rebuilding
-}
-
-fn Player.on_its_support(self, own: Placement, middle: Position) -> Move {
-  support = model.load_of(@placed, own).support
-  onto = support.map(book => Support.book(book.piece)) else Support.tabletop
-  Move { piece: own.piece, middle, onto }
-}
-
-fn Player.rebuilt(self, shift: Shift) -> List<Placement> { @built_by(@moves_after(shift)) }
-
-// Builds a stack from an empty table, as far as the first piece that can't be placed.
-fn Player.built_by(self, rebuilding: [Move]) -> List<Placement> {
-  var built = List<Placement>()
-  for move in rebuilding { built.push(@accepted(built, move) else break) }
-  built
-}
-
-fn Player.accepted(self, before: [Placement], move: Move) -> Placement? {
-  next = try landing(before, move)
-  all = before + [next]
-  is_legal = all.all(own => model.fits(@puzzle.obstacles, all, own))
-    and all.all(own => model.load_of(all, own).stands())
-  if is_legal { next } else { none }
 }
 
 fn Player.try_shift(edit self, shift: Shift) {
@@ -124,9 +68,9 @@ fn Player.try_shift(edit self, shift: Shift) {
     return check_refusal(answer)
   }
 
-  built = @rebuilt(shift)
+  built = model.shifted(@puzzle.obstacles, @placed, shift)
   if built.size < @placed.size {
-    return @check_setback(answer, @moves_after(shift)[..built.size + 1])
+    return @check_setback(answer, model.moves_after(@placed, shift)[..built.size + 1])
   }
 
   @changes.push(Change { before: @placed })
@@ -154,7 +98,10 @@ fn Player.check_where(edit self, piece: Piece) {
   answer = @say("where {piece.name}")
   if @placed.any(own => own.piece == piece) {
     lists = [false, true].map(
-      is_alone => listed(middle => @rebuilt(Shift { piece, middle, is_alone }).size == @placed.size)
+      is_alone => listed(
+        middle => model.shifted(@puzzle.obstacles, @placed, Shift { piece, middle, is_alone }).size
+          == @placed.size
+      )
     )
     expect answer == "The {piece.title} can shift:\nwith its load: {lists[0]}\nalone: {lists[1]}"
     return
@@ -162,7 +109,9 @@ fn Player.check_where(edit self, piece: Piece) {
 
   var lines = ""
   for onto in [Support.tabletop] + @placed.map(own => Support.book(own.piece)) {
-    list = listed(middle => @accepted(@placed, Move { piece, middle, onto }) is not none)
+    list = listed(
+      middle => model.accepted(@puzzle.obstacles, @placed, Move { piece, middle, onto }) is not none
+    )
     support = if onto is :book(lower) { lower.name } else { "table" }
     if not list.is_empty() { lines.add("\non {support}: {list}") }
   }
@@ -203,8 +152,8 @@ fn Player.try_back_piece(edit self, piece: Piece) {
   base = @placed.first_where(own => own.piece == piece) else return check_refusal(answer)
   taken = model.with_load(@placed, base)
   rest = @placed.filter(own => not taken.has(own))
-  rebuilding = rest.map(own => @on_its_support(own, own.middle))
-  built = @built_by(rebuilding)
+  rebuilding = rest.map(own => model.on_its_support(@placed, own, own.middle))
+  built = model.built_by(@puzzle.obstacles, rebuilding)
   if built.size < rest.size { return @check_setback(answer, rebuilding[..built.size + 1]) }
 
   @changes.push(Change { before: @placed })
@@ -237,9 +186,9 @@ fn check_refusal(answer: Str) {
 
 fn Player.check_tip(self, answer: Str, all: [Placement], highest: Load) {
   center = mixed(highest.moment, highest.weight)
-  excess = mixed(-spare(highest), highest.weight)
+  excess = mixed(-highest.spare(), highest.weight)
   subject = if highest.weight > highest.own.piece.weight { "With its load, its" } else { "Its" }
-  caret = (highest.own.row - 1, nearer_end(highest).1)
+  caret = (highest.own.row - 1, highest.nearer_end().1)
   @check_view(answer, all, caret, [
     "The {highest.own.piece.title} would tip {tipping_point(highest)}. {subject} center of weight "
       + "would be at {center}, which is {excess} in too far. The ^ marks the tipping point.",
@@ -250,8 +199,8 @@ fn Player.check_tip(self, answer: Str, all: [Placement], highest: Load) {
 fn Player.check_status(self, answer: Str) {
   var remarks = List<Text>()
   loads = @placed.map(own => model.load_of(@placed, own))
-  if loads.min_by(load => F64(spare(load)) / F64(load.weight)) is some(least) {
-    margin = if spare(least) == 0 { "nothing" } else { "{mixed(spare(least), least.weight)} in" }
+  if loads.min_by(load => F64(load.spare()) / F64(load.weight)) is some(least) {
+    margin = if least.spare() == 0 { "nothing" } else { "{mixed(least.spare(), least.weight)} in" }
     place = "the {least.own.piece.title}, {tipping_point(least)}"
     remarks.push("Closest to tipping: {place}, with {margin} to spare.")
   }
@@ -289,9 +238,9 @@ fn Player.table_rows(self, all: [Placement]) -> List<Text> {
   var rows: List<Text> = ["in oz at on total center margin would tip"]
   for own in all.sorted_by(each => (-each.row, each.middle)) {
     load = model.load_of(all, own)
-    (side, pivot) = nearer_end(load)
+    (side, pivot) = load.nearer_end()
     support = load.support?.piece.letter() else "table"
-    numbers = "{load.weight} {mixed(load.moment, load.weight)} {mixed(spare(load), load.weight)}"
+    numbers = "{load.weight} {mixed(load.moment, load.weight)} {mixed(load.spare(), load.weight)}"
     rows.push("{described(own.piece)} {own.middle} {support} {numbers} {side} at {pivot}")
   }
 
@@ -301,19 +250,8 @@ fn Player.table_rows(self, all: [Placement]) -> List<Text> {
 
 fn described(piece: Piece) -> Text { "{piece.title} {piece.length} {piece.weight}" }
 
-fn nearer_end(load: Load) -> (Str, Int) {
-  leans_left = 2 * load.moment < (load.left + load.right) * load.weight
-  if load.own.row > 0 and leans_left { ("left", load.left) } else { ("right", load.right) }
-}
-
-// The margin, times the weight.
-fn spare(load: Load) -> Int {
-  distance = (load.moment - nearer_end(load).1 * load.weight).abs()
-  if load.stands() { distance } else { -distance }
-}
-
 fn tipping_point(load: Load) -> Text {
-  (side, pivot) = nearer_end(load)
+  (side, pivot) = load.nearer_end()
   place = load.support.map(book => "the end of the {book.piece.title}") else "the table's edge"
   "to the {side} over {place} (at {pivot})"
 }
@@ -466,7 +404,8 @@ fn Player.check_that_no_shift_helps(self) {
   for own in @placed {
     for middle in room.left_wall..=room.right_wall {
       for is_alone in [false, true] {
-        built = @rebuilt(Shift { piece: own.piece, middle, is_alone })
+        built =
+          model.shifted(@puzzle.obstacles, @placed, Shift { piece: own.piece, middle, is_alone })
         if built.size < @placed.size { continue }
         var shifted = @puzzle.empty_stack()
         for next in built { shifted.place(next) }

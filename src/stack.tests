@@ -78,8 +78,7 @@ test "the stack agrees with the model" (seed: u64) {
     row = near.map(lower => lower.row + 1) else 0
     next = Placement { piece: Piece.all[rng.below(Piece.all.size)], middle, row }
     all = stack.placed + [next]
-    is_allowed = all.all(own => model.fits(stack.obstacles, all, own))
-      and all.all(own => model.load_of(all, own).stands())
+    is_allowed = model.outcome_of(stack.obstacles, all) is :stands
     stack.place(next) catch _ {}
     expect (stack.placed == all) == is_allowed
   }
