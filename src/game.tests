@@ -1,5 +1,6 @@
 import random
 import ./room
+import ./wording
 
 // Plays commands that are separated by commas, and returns the answer to the last.
 fn Game.play(edit self, lines: Str) -> Text {
@@ -83,9 +84,7 @@ test "a shift can win, and the puzzle stays solved" {
 
 // The answer to a shift or a back that fails when the last of `lines` is played.
 fn setback(number: puzzles.Number, lines: Str, title: Str) -> Text {
-  whole = answer_to(number, lines)
-  (answer, _) = whole.cut_text("\n\nYou snatch")
-  "Built that way, the stack fails when the {title} goes on.\n\n{answer}\n\nThe stack is as it was."
+  wording.setback(title, answer_to(number, lines))
 }
 
 test "a refused shift names the first piece that fails, and answers as placing it would" {

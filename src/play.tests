@@ -11,6 +11,7 @@ import ./puzzles { Puzzle }
 import ./room { Position }
 import ./scene { Scene }
 import ./shifts { Shift }
+import ./wording
 
 // `placed` is the stack that the model says the player has built.
 type Player { game: Game, puzzle: Puzzle, placed: List<Placement> = [], changes: List<Change> = [] }
@@ -86,19 +87,14 @@ fn Player.check_setback(self, answer: Str, rebuilding: [Move]) {
   var whole = ""
   for move in rebuilding { whole = trial.respond(:place(move)) }
   failing = rebuilding[rebuilding.size - 1]
-  expect answer
-    == [
-      "Built that way, the stack fails when the {failing.piece.title} goes on.",
-      whole.cut_text("\n\nYou snatch").0,
-      "The stack is as it was.",
-    ].join("\n\n")
+  expect answer == wording.setback(failing.piece.title, whole)
 }
 
 fn Player.check_where(edit self, piece: Piece) {
   answer = @say("where {piece.name}")
   if @placed.any(own => own.piece == piece) {
     lists = [false, true].map(
-      is_alone => listed(
+      is_alone => wording.listed(
         middle => model.shifted(@puzzle.obstacles, @placed, Shift { piece, middle, is_alone }).size
           == @placed.size
       )
@@ -109,7 +105,7 @@ fn Player.check_where(edit self, piece: Piece) {
 
   var lines = ""
   for onto in [Support.tabletop] + @placed.map(own => Support.book(own.piece)) {
-    list = listed(
+    list = wording.listed(
       middle => model.accepted(@puzzle.obstacles, @placed, Move { piece, middle, onto }) is not none
     )
     support = if onto is :book(lower) { lower.name } else { "table" }
@@ -118,24 +114,6 @@ fn Player.check_where(edit self, piece: Piece) {
 
   ending = if lines.is_empty() { "can't go anywhere." } else { "can go:{lines}" }
   expect answer == "The {piece.title} {ending}"
-}
-
-// Names each accepted middle that lacks an accepted neighbor, which makes it an end of a range.
-fn listed(is_accepted: fn(Position) -> Bool) -> Text {
-  var accepted = List<Int>(), list = ""
-  for middle in room.left_wall..=room.right_wall {
-    if is_accepted(middle) { accepted.push(middle) }
-  }
-
-  for middle in accepted {
-    if not accepted.has(middle - 1) {
-      list.add(", {middle}")
-    } else if not accepted.has(middle + 1) {
-      list.add(" to {middle}")
-    }
-  }
-
-  list.trim_prefix(", ")
 }
 
 fn Player.try_back(edit self, count: Int) {
@@ -185,86 +163,24 @@ fn check_refusal(answer: Str) {
 }
 
 fn Player.check_tip(self, answer: Str, all: [Placement], highest: Load) {
-  center = mixed(highest.moment, highest.weight)
-  excess = mixed(-highest.spare(), highest.weight)
-  subject = if highest.weight > highest.own.piece.weight { "With its load, its" } else { "Its" }
   caret = (highest.own.row - 1, highest.nearer_end().1)
-  @check_view(answer, all, caret, [
-    "The {highest.own.piece.title} would tip {tipping_point(highest)}. {subject} center of weight "
-      + "would be at {center}, which is {excess} in too far. The ^ marks the tipping point.",
-    "You snatch the {all[all.size - 1].piece.title} back, and the stack is as it was.",
-  ])
+  @check_view(answer, all, caret, wording.tip_remarks(all[all.size - 1].piece, highest))
 }
 
 fn Player.check_status(self, answer: Str) {
-  var remarks = List<Text>()
-  loads = @placed.map(own => model.load_of(@placed, own))
-  if loads.min_by(load => F64(load.spare()) / F64(load.weight)) is some(least) {
-    margin = if least.spare() == 0 { "nothing" } else { "{mixed(least.spare(), least.weight)} in" }
-    place = "the {least.own.piece.title}, {tipping_point(least)}"
-    remarks.push("Closest to tipping: {place}, with {margin} to spare.")
-  }
-
-  if @placed.first_where(each => each.piece is :teacup) is some(cup) {
-    remarks.push(@verdict(cup.middle))
-  }
-
-  @check_view(answer, @placed, none, remarks)
-}
-
-fn Player.verdict(self, reach: Int) -> Text {
-  if reach < @puzzle.target {
-    short = (@puzzle.target - reach).with_noun("inch", "inches")
-    return "The tea is safe, but {short} short of the goal. Try where, shift or back."
-  }
-
-  is_last = @puzzle == puzzles.all.last()
-  onward = if is_last { "Type puzzles to see what's left." } else { "Type next for another." }
-  "Solved! The tea stands {reach} inches past the table's edge. {onward}"
+  @check_view(answer, @placed, none, wording.status_remarks(@puzzle, @placed))
 }
 
 // The answer has to end with a picture, the table of margins, and just these remarks.
 fn Player.check_view(self, answer: Str, all: [Placement], caret: (Int, Int)?, remarks: [Text]) {
   parts = answer.split_text("\n\n").list().last_items(2 + remarks.size)
   Scene { puzzle: @puzzle, placed: all, caret }.check(parts[0])
-  expect parts[1].lines().map(single_spaced) == @table_rows(all)
+  expect parts[1].lines().map(single_spaced) == wording.table_rows(@offered(), all)
   expect parts[2..].map(single_spaced) == remarks
   expect answer.count("Solved") == remarks.count(each => each.starts_with("Solved"))
 }
 
 fn single_spaced(text: Str) -> Text { text.words().list().join(" ") }
-
-fn Player.table_rows(self, all: [Placement]) -> List<Text> {
-  var rows: List<Text> = ["in oz at on total center margin would tip"]
-  for own in all.sorted_by(each => (-each.row, each.middle)) {
-    load = model.load_of(all, own)
-    (side, pivot) = load.nearer_end()
-    support = load.support?.piece.letter() else "table"
-    numbers = "{load.weight} {mixed(load.moment, load.weight)} {mixed(load.spare(), load.weight)}"
-    rows.push("{described(own.piece)} {own.middle} {support} {numbers} {side} at {pivot}")
-  }
-
-  in_hand = @offered().filter(piece => all.all(each => each.piece != piece))
-  rows + in_hand.map(piece => "{described(piece)} hand")
-}
-
-fn described(piece: Piece) -> Text { "{piece.title} {piece.length} {piece.weight}" }
-
-fn tipping_point(load: Load) -> Text {
-  (side, pivot) = load.nearer_end()
-  place = load.support.map(book => "the end of the {book.piece.title}") else "the table's edge"
-  "to the {side} over {place} (at {pivot})"
-}
-
-// Writes a fraction over the least denominator that leaves nothing to round.
-fn mixed(numerator: Int, denominator: Int) -> Text {
-  if numerator < 0 { return "-" + mixed(-numerator, denominator) }
-  var least = 1
-  while numerator * least % denominator != 0 { least += 1 }
-  above = numerator * least / denominator
-  if least == 1 { return "{above}" }
-  if above < least { "{above}/{least}" } else { "{above / least} {above % least}/{least}" }
-}
 
 fn lowered(placement: Placement) -> Move {
   Move { piece: placement.piece, middle: placement.middle, onto: :highest }
