@@ -1,6 +1,6 @@
 // Whether a piece stands, and by how much. Every list of placements here is in building order, so a
 // piece comes after the one that it rests on.
-import ./placement { Placement }
+import ./placement { Placement, Support }
 import ./room { Span, left_wall, tabletop }
 
 // Whether `upper` is `lower` itself, or presses on it directly or through other pieces.
@@ -45,7 +45,7 @@ pub type Side = left | right
 // fraction so that nothing is rounded.
 pub data Balance {
   own: Placement,
-  support: Placement?,  // This is none for a book on the table.
+  support: Support,
   weight: Int,
   moment: Int,
   side: Side,         // The way that it would tip.
@@ -74,10 +74,10 @@ pub spec fn is_balance_of(placed: [Placement], at: Int, balance: Balance) -> Boo
   to_left = torque(placed, at, surface.left)
   to_right = -torque(placed, at, surface.right)
   has_support = match support {
-    none => own.row == 0 and side is :right and pivot == 0
-    some(book) => placed.has(book)
-      and own.rests_on(book)
-      and surface == book.span()
+    :tabletop => own.row == 0 and side is :right and pivot == 0
+    :book(piece) => (any book in placed {
+      book.piece == piece and own.rests_on(book) and surface == book.span()
+    })
       and spare_torque == min(to_left, to_right)
       and (side is :left) == (to_left < to_right)
   }
@@ -102,14 +102,13 @@ pub fn balance_of(placed: [Placement], at: Size) -> Balance {
   claim is_balance_of(placed, at, result)
 
   own = placed[at]
-  support = placed[..at].first_where(lower => own.rests_on(lower))
-  surface = support?.span() else tabletop
+  (support, surface) = own.support_in(placed[..at])
   (weight, moment) = weight_and_moment(placed, at)
   to_left = moment - surface.left * weight
   to_right = surface.right * weight - moment
 
   // The table's left end is against the wall, so nothing can tip over that.
-  (side, pivot, spare_torque) = if support is not none and to_left < to_right {
+  (side, pivot, spare_torque) = if support is :book(_) and to_left < to_right {
     (Side.left, surface.left, to_left)
   } else {
     (Side.right, surface.right, to_right)

@@ -1,14 +1,14 @@
 // Finds every position that would be accepted for a piece, by trying each one.
 import ./legality { is_legal }
-import ./moves { Move, Support, asks_for }
+import ./moves { Move, asks_for }
 import ./pieces { Piece }
-import ./placement { Placement }
+import ./placement { Placement, Support }
 import ./room { Position, left_wall, right_wall }
 import ./shifts { Shift }
 import ./stack { Stack }
 
-// The middles at which a piece could go on a book, or on the table if there's none.
-pub data Opening { book: Piece?, middles: List<Position> }
+// The middles at which a piece could go on one support.
+pub data Opening { support: Support, middles: List<Position> }
 
 pub spec fn accepts_move(stack: Stack, move: Move) -> Bool {
   any next: Placement {
@@ -23,25 +23,17 @@ pub spec fn accepts_shift(stack: Stack, shift: Shift) -> Bool {
 
 // The table comes first, and then the books in building order. Those with no room are left out.
 pub fn openings(stack: Stack, piece: Piece) -> List<Opening> {
-  claim every middle: Position {
-    accepts_move(stack, Move { piece, middle, onto: :tabletop })
-      == any each in result { each.book is none and each.middles.has(middle) }
-  }
-
-  claim every book: Piece {
+  claim every onto: Support {
     every middle: Position {
-      accepts_move(stack, Move { piece, middle, onto: :book(book) })
-        == any each in result { each.book == book and each.middles.has(middle) }
+      accepts_move(stack, Move { piece, middle, onto })
+        == any each in result { each.support == onto and each.middles.has(middle) }
     }
   }
 
-  on_table = Opening { book: none, middles: placing_middles(stack, piece, :tabletop) }
-  on_books = stack.placed.map(lower => Opening {
-    book: lower.piece,
-    middles: placing_middles(stack, piece, :book(lower.piece)),
-  })
-
-  ([on_table] + on_books).filter(each => not each.middles.is_empty())
+  supports = [Support.tabletop] + stack.placed.map(lower => Support.book(lower.piece))
+  supports
+    .map(support => Opening { support, middles: placing_middles(stack, piece, support) })
+    .filter(each => not each.middles.is_empty())
 }
 
 fn placing_middles(stack: Stack, piece: Piece, onto: Support) -> List<Position> {

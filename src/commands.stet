@@ -1,6 +1,7 @@
 // Reads a line that the player typed.
-import ./moves { Move, Support }
+import ./moves { Move }
 import ./pieces { Piece }
+import ./placement { Support }
 import ./puzzles
 import ./room { Position, left_wall, right_wall }
 import ./shifts { Shift }
@@ -55,9 +56,9 @@ pub spec fn spells(words: [[u8]], move: Move) -> Bool {
     and is_name_of(words[0], move.piece)
     and parsed_int(words[1]) == move.middle
     and match move.onto {
-      :highest => words.size == 2
-      :tabletop => words.size == 4 and words[2] == "on" and words[3] == "table"
-      :book(lower) => words.size == 4 and words[2] == "on" and is_name_of(words[3], lower)
+      none => words.size == 2
+      some(:tabletop) => words.size == 4 and words[2] == "on" and words[3] == "table"
+      some(:book(lower)) => words.size == 4 and words[2] == "on" and is_name_of(words[3], lower)
     }
 }
 
@@ -127,8 +128,8 @@ fn parse_puzzle(word: Str) -> puzzles.Number {
 
 fn parse_move(piece: Piece, words: [Str]) -> Move {
   middle = parse_position(words.first() else fail Mistake.bad_position)
-  onto: Support = match words[1..] {
-    [] => :highest
+  onto: Support? = match words[1..] {
+    [] => none
     ["on", "table"] => :tabletop
     ["on", name] => :book(piece_named(name) else fail Mistake.unknown_piece)
     else => fail Mistake.bad_support

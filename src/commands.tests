@@ -4,14 +4,14 @@ test "any move can be typed in full" (piece: Piece, middle: Position, lower: Pie
 }
 
 test "any move can be typed by its letter" (piece: Piece, middle: Position) {
-  expect parse("{piece.letter()} {middle}") == :place(Move { piece, middle, onto: :highest })
+  expect parse("{piece.letter()} {middle}") == :place(Move { piece, middle })
 }
 
 test "every name of every piece can be placed, and placed on" {
   piece = each(Piece.all)
   name = each(piece.title, piece.name, piece.letter(), piece.name[..1])
   for middle in left_wall..=right_wall {
-    expect parse("{name} {middle}") == :place(Move { piece, middle, onto: :highest })
+    expect parse("{name} {middle}") == :place(Move { piece, middle })
     expect parse("{name} {middle} on table") == :place(Move { piece, middle, onto: :tabletop })
     expect parse("a {middle} on {name}")
       == :place(Move { piece: :atlas, middle, onto: :book(piece) })
@@ -24,7 +24,7 @@ expect parse("u") == :undo
 expect parse("puzzle 2") == :open(2)
 expect parse("Back") == :back(1)
 expect parse("back 3") == :back(3)
-expect parse("b 3") == :place(Move { piece: :bestiary, middle: 3, onto: :highest })
+expect parse("b 3") == :place(Move { piece: :bestiary, middle: 3 })
 
 expect parse("dance") fails :unknown_command
 expect parse("a 1 on floor") fails :unknown_piece
@@ -70,7 +70,7 @@ test "a shift has a piece, a position, and nothing else but alone" {
 expect parse("shift table 1") fails :unknown_piece
 expect parse("shift f alone") fails :bad_position
 expect parse("shift f 25") fails :bad_position
-expect parse("s 3") == :place(Move { piece: :songbook, middle: 3, onto: :highest })
+expect parse("s 3") == :place(Move { piece: :songbook, middle: 3 })
 
 expect parse("Where cup") == :ask_where(:teacup)
 expect parse("where table") fails :unknown_piece

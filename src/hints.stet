@@ -2,7 +2,7 @@
 // search of its last few moves. Earlier than that, they may send a player back from another route
 // that would also have worked. Before they do, they try each shift of the stack.
 import ./pieces { Piece }
-import ./placement { Placement }
+import ./placement { Placement, Support }
 import ./puzzles { Puzzle }
 import ./room { left_wall, right_wall, tabletop }
 import ./shifts { Shift }
@@ -12,7 +12,7 @@ import ./stack { Stack }
 const max_books_searched = 3
 
 // Take back this many pieces, and then place `next`.
-pub data Hint { taken_back: Size, next: Placement, support: Placement? }
+pub data Hint { taken_back: Size, next: Placement, support: Support }
 
 // Keeps as much of the stack as it can. Returns none if the puzzle is solved already.
 pub fn hint(puzzle: Puzzle, take stack: Stack) -> Hint? {
@@ -21,11 +21,7 @@ pub fn hint(puzzle: Puzzle, take stack: Stack) -> Hint? {
   var taken_back = 0
   loop {
     if winning_move(puzzle, edit stack) is some(next) {
-      return Hint {
-        taken_back,
-        next,
-        support: stack.placed.first_where(lower => next.rests_on(lower)),
-      }
+      return Hint { taken_back, next, support: next.support_in(stack.placed).0 }
     }
 
     _ = stack.undo() else panic("a puzzle's solution wins from an empty table")
@@ -99,8 +95,7 @@ fn reach_limit(placed: [Placement], books: [Piece]) -> Int {
 
 // The lines are broken by hand, so that the move can be copied from one of them.
 pub fn Hint.advice(self) -> Text {
-  support = @support?.piece.name else "table"
-  move = "\"{@next.piece.name} {@next.middle} on {support}\""
+  move = "\"{@next.piece.name} {@next.middle} on {@support.name()}\""
   if @taken_back == 0 { return "Try {move}." }
   "You recall a different way. Type \"back {@taken_back}\", and then try\n{move}."
 }

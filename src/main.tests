@@ -27,7 +27,7 @@ test "a line that isn't understood changes nothing, and none is read after quit"
   scenarios.run(main, autostart: false, () => {
     var expected = Game.new(1)
     welcome = expected.welcome()
-    placed = expected.respond(:place(Move { piece: :journal, middle: -2, onto: :highest }))
+    placed = expected.respond(:place(Move { piece: :journal, middle: -2 }))
     advice = commands.Mistake.bad_support.advice()
     answers = [welcome, placed, advice, expected.respond(:look), expected.respond(:quit)]
     expect run_command("", input: "j -2\nt 4 on j now\n\nq\nt 4\n").stdout

@@ -28,7 +28,7 @@ fn piece_cells(piece: Piece) -> List<Text> { [piece.title, "{piece.length}", "{p
 fn balance_cells(balance: Balance) -> List<Text> {
   [
     "{balance.own.middle}",
-    if balance.support is some(book) { book.piece.letter() } else { "table" },
+    if balance.support is :book(piece) { piece.letter() } else { "table" },
     "{balance.weight}",
     fraction(balance.moment, balance.weight),
     fraction(balance.spare_torque, balance.weight),
@@ -78,8 +78,8 @@ pub fn closest_call(balance: Balance) -> Text {
 
 fn tipping_point(balance: Balance) -> Text {
   place = match balance.support {
-    none => "the table's edge"
-    some(book) => "the end of the {book.piece.title}"
+    :tabletop => "the table's edge"
+    :book(piece) => "the end of the {piece.title}"
   }
 
   "to the {balance.side.name} over {place} (at {balance.pivot})"

@@ -1,7 +1,7 @@
 // A model of the spec's words, which shares only its data with the game. It sees a piece as the
 // inch-wide cells that it fills.
-import ./moves { Move, Support }
-import ./placement { Placement }
+import ./moves { Move }
+import ./placement { Placement, Support }
 import ./room { Obstacle, Position }
 import ./shifts { Shift }
 
@@ -14,25 +14,18 @@ fn neighbors(all: [Placement], own: Placement, row: Int) -> List<Placement> {
 }
 
 // A piece with all that it carries, and the ends of what it rests on.
-pub data Load {
-  own: Placement,
-  support: Placement?,
-  weight: Int,
-  moment: Int,
-  left: Int,
-  right: Int,
-}
+pub data Load { own: Placement, support: Support, weight: Int, moment: Int, left: Int, right: Int }
 
 pub fn load_of(all: [Placement], own: Placement) -> Load {
-  support = neighbors(all, own, own.row - 1).first()
-  left = support.map(book => cells(book)[0]) else -14
+  below = neighbors(all, own, own.row - 1).first()
+  left = below.map(book => cells(book)[0]) else -14
   Load {
     own,
-    support,
+    support: below.map(book => Support.book(book.piece)) else Support.tabletop,
     weight: with_load(all, own).sum(each => each.piece.weight),
     moment: with_load(all, own).sum(each => each.piece.weight * each.middle),
     left,
-    right: left + (support?.piece.length else 14),
+    right: left + (below?.piece.length else 14),
   }
 }
 
@@ -86,9 +79,9 @@ pub fn landing(placed: [Placement], move: Move) -> Placement? {
     own = Placement { piece: move.piece, middle: move.middle, row }
     below = neighbors(placed, own, row - 1)
     has_landed = match move.onto {
-      :highest => row == 0 or not below.is_empty()
-      :tabletop => row == 0
-      :book(piece) => below.any(each => each.piece == piece)
+      none => row == 0 or not below.is_empty()
+      some(:tabletop) => row == 0
+      some(:book(piece)) => below.any(each => each.piece == piece)
     }
 
     if has_landed { return own }
@@ -110,9 +103,7 @@ pub fn built_by(obstacles: [Obstacle], rebuilding: [Move]) -> List<Placement> {
 }
 
 pub fn on_its_support(placed: [Placement], own: Placement, middle: Position) -> Move {
-  support = load_of(placed, own).support
-  onto = support.map(book => Support.book(book.piece)) else Support.tabletop
-  Move { piece: own.piece, middle, onto }
+  Move { piece: own.piece, middle, onto: load_of(placed, own).support }
 }
 
 // The moves that would build the shifted stack, each piece on the support that it has now. They

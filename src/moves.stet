@@ -1,20 +1,18 @@
 // Turns what the player asks for into a placement, by finding its row.
 import ./pieces { Piece }
-import ./placement { Placement }
+import ./placement { Placement, Support }
 import ./room { Position }
 import ./stack { Refusal, Stack }
 
-pub data Move { piece: Piece, middle: Position, onto: Support }
-
-// `highest` is whatever the piece meets first as it's lowered.
-pub type Support = highest | tabletop | book(Piece)
+// With no support named, the piece is lowered from above onto whatever it meets first.
+pub data Move { piece: Piece, middle: Position, onto: Support? = none }
 
 // Whether `next` is what the move asks for: that piece, with its middle there, on that support.
 pub spec fn asks_for(move: Move, placed: [Placement], next: Placement) -> Bool {
   next.piece == move.piece and next.middle == move.middle and match move.onto {
-    :highest => is_lowered(placed, next)
-    :tabletop => next.row == 0
-    :book(piece) => any lower in placed { lower.piece == piece and next.rests_on(lower) }
+    none => is_lowered(placed, next)
+    some(:tabletop) => next.row == 0
+    some(:book(piece)) => any lower in placed { lower.piece == piece and next.rests_on(lower) }
   }
 }
 
@@ -34,9 +32,9 @@ pub fn Move.placement(self, stack: Stack) -> Placement {
   }
 
   match @onto {
-    :highest => @in_row(@landing_row(stack.placed))
-    :tabletop => @in_row(0)
-    :book(piece) => {
+    none => @in_row(@landing_row(stack.placed))
+    some(:tabletop) => @in_row(0)
+    some(:book(piece)) => {
       lower = stack.find(piece) else fail Refusal.support_absent(piece)
       next = @in_row(lower.row + 1)
       if next.rests_on(lower) { return next }
@@ -44,12 +42,6 @@ pub fn Move.placement(self, stack: Stack) -> Placement {
       fail Refusal.misses(piece)
     }
   }
-}
-
-// What a piece in the stack rests on, as a move would name it.
-pub fn support_of(placed: [Placement], own: Placement) -> Support {
-  lower = placed.first_where(each => own.rests_on(each)) else return :tabletop
-  :book(lower.piece)
 }
 
 fn Move.in_row(self, row: Size) -> Placement { Placement { piece: @piece, middle: @middle, row } }

@@ -1,8 +1,19 @@
 import ./pieces { Piece }
-import ./room { Position, Span }
+import ./room { Position, Span, tabletop }
 
 // Where a piece lies. What it rests on follows from the places of the others.
 pub data Placement { piece: Piece, middle: Position, row: Size }
+
+// What a piece rests on.
+pub type Support = tabletop | book(Piece)
+
+// As a player types it after "on".
+pub fn Support.name(self) -> Str {
+  match self {
+    :tabletop => "table"
+    :book(piece) => piece.name
+  }
+}
 
 pub fn Placement.span(self) -> Span {
   // The piece has its full length, and its middle is halfway along.
@@ -26,4 +37,10 @@ pub fn Placement.rests_on(self, lower: Placement) -> Bool {
 
 pub fn Placement.collides_with(self, other: Placement) -> Bool {
   @row == other.row and @overlaps(other)
+}
+
+// What a legally placed piece rests on, and the span of that support's top.
+pub fn Placement.support_in(self, placed: [Placement]) -> (Support, Span) {
+  lower = placed.first_where(each => @rests_on(each)) else return (Support.tabletop, tabletop)
+  (Support.book(lower.piece), lower.span())
 }

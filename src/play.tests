@@ -82,7 +82,7 @@ test "a tower of every piece is shown as the model says" {
   var player = Player.new(each(1..=puzzles.count))
   middle = each(-7..=0)
   for piece in player.offered().sorted_by(each => -each.length) {
-    player.try_move(Move { piece, middle, onto: :highest })
+    player.try_move(Move { piece, middle })
   }
 }
 

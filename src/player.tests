@@ -3,9 +3,9 @@
 import ./commands
 import ./game { Game }
 import ./model { Load }
-import ./moves { Move, Support }
+import ./moves { Move }
 import ./pieces { Piece }
-import ./placement { Placement }
+import ./placement { Placement, Support }
 import ./puzzles { Puzzle }
 import ./scene { Scene }
 import ./shifts { Shift }
@@ -37,16 +37,17 @@ pub fn Player.say(edit self, line: Str) -> Text {
 
 pub fn Player.offered(self) -> List<Piece> { @puzzle.books + [Piece.teacup] }
 
-pub fn Player.supports(self) -> List<Support> {
-  @placed.map(each => Support.book(each.piece)) + [Support.highest, :tabletop]
+// Each support that a move could name, and none.
+pub fn Player.supports(self) -> List<Support?> {
+  @placed.map(each => some(Support.book(each.piece))) + [none, Support.tabletop]
 }
 
 pub fn Player.try_move(edit self, move: Move) {
   answer = @say(
     "{move.piece.name} {move.middle}" + match move.onto {
-      :highest => ""
-      :tabletop => " on table"
-      :book(piece) => " on {piece.name}"
+      none => ""
+      some(:tabletop) => " on table"
+      some(:book(piece)) => " on {piece.name}"
     }
   )
 
@@ -67,7 +68,7 @@ pub fn Player.try_move(edit self, move: Move) {
 
 // Lowers the piece from above, at the placement's middle.
 pub fn Player.lower(edit self, next: Placement) {
-  @try_move(Move { piece: next.piece, middle: next.middle, onto: :highest })
+  @try_move(Move { piece: next.piece, middle: next.middle })
 }
 
 pub fn Player.try_shift(edit self, shift: Shift) {

@@ -1,7 +1,8 @@
 // Chooses a player's commands at random.
 import random
-import ./moves { Move, Support }
+import ./moves { Move }
 import ./pieces { Piece }
+import ./placement { Support }
 import ./player { Player }
 import ./room { Position }
 import ./shifts { Shift }
@@ -28,7 +29,7 @@ pub fn wander(edit player: Player, edit rng: random.Rng) {
 pub fn random_move(player: Player, edit rng: random.Rng) -> Move {
   pool: List<Piece> = if rng.below(10) == 0 { Piece.all } else { player.offered() }
   near = player.placed.get(rng.below(player.placed.size + 1))?.middle else -7
-  supports = player.supports() + [Support.highest, :book(pool[rng.below(pool.size)])]
+  supports = player.supports() + [none, Support.book(pool[rng.below(pool.size)])]
   Move {
     piece: pool[rng.below(pool.size)],
     middle: Position.of(near + rng.below(13) - 6) else 0,

@@ -178,9 +178,8 @@ pub fn placing_choices(piece: Piece, openings: [Opening]) -> Text {
   if openings.is_empty() { return "The {piece.title} can't go anywhere." }
 
   var answer = "The {piece.title} can go:"
-  for opening in openings {
-    support = opening.book?.name else "table"
-    answer.add("\non {support}: {ranges(opening.middles)}")
+  for each in openings {
+    answer.add("\non {each.support.name()}: {ranges(each.middles)}")
   }
 
   answer

@@ -94,6 +94,6 @@ fn place_again(edit rebuilt: Stack, original: Stack, middle: Int) {
 
   own = original.placed[rebuilt.placed.size]
   position = Position.of(middle) else fail Refusal.hits_wall
-  onto = moves.support_of(original.placed[..rebuilt.placed.size], own)
+  (onto, _) = own.support_in(original.placed[..rebuilt.placed.size])
   rebuilt.place(Move { piece: own.piece, middle: position, onto }.placement(rebuilt))
 }

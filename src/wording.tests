@@ -76,7 +76,7 @@ pub fn table_rows(offered: [Piece], all: [Placement]) -> List<Text> {
   for own in all.sorted_by(each => (-each.row, each.middle)) {
     load = model.load_of(all, own)
     (side, pivot) = load.nearer_end()
-    support = load.support?.piece.letter() else "table"
+    support = if load.support is :book(piece) { piece.letter() } else { "table" }
     numbers = "{load.weight} {mixed(load.moment, load.weight)} {mixed(load.spare(), load.weight)}"
     rows.push("{described(own.piece)} {own.middle} {support} {numbers} {side} at {pivot}")
   }
@@ -89,7 +89,12 @@ fn described(piece: Piece) -> Text { "{piece.title} {piece.length} {piece.weight
 
 fn tipping_point(load: Load) -> Text {
   (side, pivot) = load.nearer_end()
-  place = load.support.map(book => "the end of the {book.piece.title}") else "the table's edge"
+  place = if load.support is :book(piece) {
+    "the end of the {piece.title}"
+  } else {
+    "the table's edge"
+  }
+
   "to the {side} over {place} (at {pivot})"
 }
 
