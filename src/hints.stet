@@ -24,7 +24,7 @@ pub fn hint(puzzle: Puzzle, take stack: Stack) -> Hint? {
       return Hint { taken_back, next, support: next.support_in(stack.placed).0 }
     }
 
-    _ = stack.undo() else panic("a puzzle's solution wins from an empty table")
+    stack.take_back(1)  // There is one, since a puzzle's solution wins from an empty table.
     taken_back += 1
   }
 }
@@ -76,7 +76,7 @@ fn searched_move(puzzle: Puzzle, edit stack: Stack) -> Placement? {
         next = Placement { piece, middle, row }
         stack.place(next) catch _ { continue }
         wins = puzzle.is_solved_by(stack) or searched_move(puzzle, edit stack) is not none
-        _ = stack.undo()
+        stack.take_back(1)
         if wins { return next }
       }
     }

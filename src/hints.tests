@@ -17,7 +17,7 @@ fn check_endings(puzzle: Puzzle, edit stack: Stack) -> Bool {
         next = Placement { piece, middle, row }
         stack.place(next) catch _ { continue }
         if check_endings(puzzle, edit stack) { winning.push(next) } else { losing.push(next) }
-        _ = stack.undo()
+        stack.take_back(1)
       }
     }
   }

@@ -20,7 +20,7 @@ fn farthest_teacup(edit stack: Stack) -> Int {
       for middle in left_wall..=right_wall {
         stack.place(put(piece, middle, row)) catch _ { continue }
         farthest = max(farthest, farthest_teacup(edit stack))
-        _ = stack.undo()
+        stack.take_back(1)
       }
     }
   }

@@ -76,15 +76,7 @@ pub fn Stack.place(edit self, next: Placement) {
   @placed.push(next)
 }
 
-// Takes back the latest placement. Taking out any other could bring the stack down.
-pub fn Stack.undo(edit self) -> Placement? {
-  claim result == (old @placed).last()
-  claim old @placed == if result is some(last) { @placed + [last] } else { @placed }
-
-  @placed.pop()
-}
-
-// Takes back the last `count` pieces of the building order.
+// Takes back the last `count` pieces of the building order, which leaves a stage that has stood.
 pub fn Stack.take_back(edit self, count: Size) {
   require count <= @placed.size
   claim @placed == (old @placed)[..old @placed.size - count]

@@ -37,11 +37,11 @@ test "a counterweight can tip its book backward" {
 
 test "each piece is used once, until it's taken back" {
   var stack = Stack.new([:atlas], [])
-  expect stack.undo() is none
   expect stack.put(:folio, 0, 0) fails :not_offered
   stack.put(:atlas, 0, 0)
   expect stack.put(:atlas, 0, 1) fails :already_placed
-  expect stack.undo()?.piece == :atlas
+  stack.take_back(1)
+  expect stack.placed.is_empty()
   stack.put(:atlas, -1, 0)
 }
 
@@ -62,7 +62,7 @@ test "a piece rests on exactly one support" {
   stack.put(:hymnal, -2, 0)
   stack.put(:journal, -2, 1)
   expect stack.put(:missal, -7, 0) fails :props_up(:journal)
-  _ = stack.undo()
+  stack.take_back(1)
   stack.put(:missal, -7, 0)
   expect stack.put(:journal, -2, 1) fails :bridges(:hymnal, :missal)
   stack.put(:teacup, -2, 1)
