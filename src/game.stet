@@ -141,7 +141,7 @@ pub fn Game.respond(edit self, command: Command) -> Text {
     :back_piece(piece) => @back_piece(piece)
     :undo => @undo()
     :restart => @open(@number)
-    :hint => @hint()
+    :hint => report.advice(hints.hint(@puzzle(), @stack))
     :look => @briefing()
     :list_puzzles => report.puzzle_list(@solved)
     :open(number) => @open(number)
@@ -254,15 +254,6 @@ fn Game.undo(edit self) -> Text {
     some(own) => report.taken_back(own.piece, 1, @status())
     none => report.put_back(@status())
   }
-}
-
-fn Game.hint(self) -> Text {
-  found = hints.hint(@puzzle(), @stack) else return "The tea is already there."
-  if found.taken_back > 0 and hints.helpful_shift(@puzzle(), @stack) is some(shift) {
-    return hints.shift_advice(shift)
-  }
-
-  found.advice()
 }
 
 fn Game.open(edit self, number: puzzles.Number) -> Text {

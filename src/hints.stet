@@ -1,8 +1,9 @@
 // Hints finish the player's stack with what's left of the puzzle's known solution, or else by a
 // search of its last few moves. Earlier than that, they may send a player back from another route
-// that would also have worked. Before they do, they try each shift of the stack.
+// that would also have worked.
+import ./moves { Move }
 import ./pieces { Piece }
-import ./placement { Placement, Support }
+import ./placement { Placement }
 import ./puzzles { Puzzle }
 import ./room { left_wall, right_wall, tabletop }
 import ./shifts { Shift }
@@ -11,27 +12,23 @@ import ./stack { Stack }
 // The most books in hand that a hint searches with. Each one more takes some 20 times as long.
 const max_books_searched = 3
 
-// Take back this many pieces, and then place `next`.
-pub data Hint { taken_back: Size, next: Placement, support: Support }
+pub type Hint =
+  | solved
+  | place(Move)
+  | shift(Shift)
+  | go_back(Size, Move)  // Take back this many pieces, and then make the move.
 
-// Keeps as much of the stack as it can. Returns none if the puzzle is solved already.
-pub fn hint(puzzle: Puzzle, take stack: Stack) -> Hint? {
-  if puzzle.is_solved_by(stack) { return none }
-
-  var taken_back = 0
-  loop {
-    if winning_move(puzzle, edit stack) is some(next) {
-      return Hint { taken_back, next, support: next.support_in(stack.placed).0 }
-    }
-
-    stack.take_back(1)  // There is one, since a puzzle's solution wins from an empty table.
-    taken_back += 1
-  }
+// Keeps as much of the stack as it can: a placement comes before a shift, and going back is last.
+pub fn hint(puzzle: Puzzle, take stack: Stack) -> Hint {
+  if puzzle.is_solved_by(stack) { return :solved }
+  if winning_move(puzzle, edit stack) is some(move) { return :place(move) }
+  if helpful_shift(puzzle, stack) is some(shift) { return :shift(shift) }
+  way_back(puzzle, stack)
 }
 
 // A shift that wins, or after which a hint would take nothing back. Those that take their load are
 // tried first, so that one is only made alone if it has to be.
-pub fn helpful_shift(puzzle: Puzzle, stack: Stack) -> Shift? {
+fn helpful_shift(puzzle: Puzzle, stack: Stack) -> Shift? {
   for is_alone in [false, true] {
     for own in reverse stack.placed {
       for middle in left_wall..=right_wall {
@@ -47,13 +44,26 @@ pub fn helpful_shift(puzzle: Puzzle, stack: Stack) -> Shift? {
   none
 }
 
-// It leaves the stack as it was.
-fn winning_move(puzzle: Puzzle, edit stack: Stack) -> Placement? {
-  known_move(puzzle, copy stack) else searched_move(puzzle, edit stack)
+// Goes back to the latest earlier stage that has a winning move.
+fn way_back(puzzle: Puzzle, take stack: Stack) -> Hint {
+  pieces_placed = stack.placed.size
+  for count in 1..=pieces_placed {
+    stack.take_back(1)
+    if winning_move(puzzle, edit stack) is some(move) { return :go_back(count, move) }
+  }
+
+  panic("a puzzle's solution wins from an empty table")
 }
 
-// The first of the known solution's remaining moves, if they win from here.
-fn known_move(puzzle: Puzzle, take stack: Stack) -> Placement? {
+// The first move of a way to win by placements alone. It leaves the stack as it was.
+fn winning_move(puzzle: Puzzle, edit stack: Stack) -> Move? {
+  next = try (known_placement(puzzle, copy stack) else searched_placement(puzzle, edit stack))
+  (onto, _) = next.support_in(stack.placed)
+  Move { piece: next.piece, middle: next.middle, onto }
+}
+
+// The first of the known solution's remaining placements, if they win from here.
+fn known_placement(puzzle: Puzzle, take stack: Stack) -> Placement? {
   rest = puzzle.solution.filter(each => stack.find(each.piece) is none)
   for next in rest {
     stack.place(next) catch _ { return none }
@@ -62,8 +72,8 @@ fn known_move(puzzle: Puzzle, take stack: Stack) -> Placement? {
   if puzzle.is_solved_by(stack) { rest.first() } else { none }
 }
 
-// The first move of any way to win from here. It leaves the stack as it was.
-fn searched_move(puzzle: Puzzle, edit stack: Stack) -> Placement? {
+// The first placement of any way to win from here. It leaves the stack as it was.
+fn searched_placement(puzzle: Puzzle, edit stack: Stack) -> Placement? {
   books = puzzle.books.filter(each => stack.find(each) is none)
   if books.size > max_books_searched or stack.find(:teacup) is not none { return none }
   if reach_limit(stack.placed, books) < puzzle.target { return none }
@@ -75,7 +85,7 @@ fn searched_move(puzzle: Puzzle, edit stack: Stack) -> Placement? {
       for middle in leftmost..=right_wall {
         next = Placement { piece, middle, row }
         stack.place(next) catch _ { continue }
-        wins = puzzle.is_solved_by(stack) or searched_move(puzzle, edit stack) is not none
+        wins = puzzle.is_solved_by(stack) or searched_placement(puzzle, edit stack) is not none
         stack.take_back(1)
         if wins { return next }
       }
@@ -91,16 +101,4 @@ fn reach_limit(placed: [Placement], books: [Piece]) -> Int {
   var farthest = tabletop.right
   for each in placed { farthest = max(farthest, each.span().right) }
   farthest + books.sum(each => each.length / 2)
-}
-
-// The lines are broken by hand, so that the move can be copied from one of them.
-pub fn Hint.advice(self) -> Text {
-  move = "\"{@next.piece.name} {@next.middle} on {@support.name()}\""
-  if @taken_back == 0 { return "Try {move}." }
-  "You recall a different way. Type \"back {@taken_back}\", and then try\n{move}."
-}
-
-pub fn shift_advice(shift: Shift) -> Text {
-  alone = if shift.is_alone { " alone" } else { "" }
-  "Try \"shift {shift.piece.name} {shift.middle}{alone}\"."
 }

@@ -27,14 +27,21 @@ fn check_endings(puzzle: Puzzle, edit stack: Stack) -> Bool {
   true
 }
 
-// A hint goes on from this stack to a win, and after a losing move it takes back just that move.
+// A hint goes on from this stack to a win. After a losing move it has no placement to offer, and
+// its way back takes just that move.
 fn check_hints(puzzle: Puzzle, stack: Stack, winning: [Placement], losing: [Placement]) {
-  expect hint(puzzle, stack) is some(found) and found.taken_back == 0 and winning.has(found.next)
+  expect hint(puzzle, stack) is :place(onward) and winning.has(onward.placement(stack))
   for next in losing {
     var astray = copy stack
     astray.place(next)
-    expect hint(puzzle, astray) is some(back) and back.taken_back == 1 and winning.has(back.next)
+    expect is_stuck(puzzle, astray)
+    expect way_back(puzzle, astray) is :go_back(1, move) and winning.has(move.placement(stack))
   }
+}
+
+// Whether a hint would have to shift or go back. Asking `hint` would also try every shift.
+pub fn is_stuck(puzzle: Puzzle, take stack: Stack) -> Bool {
+  not puzzle.is_solved_by(stack) and winning_move(puzzle, edit stack) is none
 }
 
 test "a hint takes nothing from a stack that can win with its last three books" {

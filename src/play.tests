@@ -127,7 +127,7 @@ fn Player.check_that_no_shift_helps(self) {
         if built.size < @placed.size { continue }
         var shifted = @puzzle.empty_stack()
         for next in built { shifted.place(next) }
-        expect hints.hint(@puzzle, shifted) is some(found) and found.taken_back > 0
+        expect hints.is_stuck(@puzzle, shifted)
       }
     }
   }

@@ -4,8 +4,10 @@ import unicode
 import unicode/wrapping
 import ./balance { Balance }
 import ./choices { Opening }
+import ./hints { Hint }
 import ./manual
 import ./margins
+import ./moves { Move }
 import ./picture { Pivot }
 import ./pieces { Piece }
 import ./placement { Placement }
@@ -199,6 +201,27 @@ fn ranges(middles: [Position]) -> Text {
   }
 
   runs.join(", ")
+}
+
+// The lines are broken by hand, so that a command can be copied from one of them.
+pub fn advice(hint: Hint) -> Text {
+  match hint {
+    :solved => "The tea is already there."
+    :place(move) => "Try \"{typed_move(move)}\"."
+    :shift(shift) => "Try \"{typed_shift(shift)}\"."
+    :go_back(count, move) =>
+      "You recall a different way. Type \"back {count}\", and then try\n\"{typed_move(move)}\"."
+  }
+}
+
+fn typed_move(move: Move) -> Text {
+  onto = move.onto.map(support => " on {support.name()}") else ""
+  "{move.piece.name} {move.middle}{onto}"
+}
+
+fn typed_shift(shift: Shift) -> Text {
+  alone = if shift.is_alone { " alone" } else { "" }
+  "shift {shift.piece.name} {shift.middle}{alone}"
 }
 
 fn paragraphs(parts: [Text]) -> Text { parts.join("\n\n") }
