@@ -1,4 +1,3 @@
-import random
 import ./room
 import ./wording
 
@@ -9,7 +8,7 @@ fn Game.play(edit self, lines: Str) -> Text {
   answer
 }
 
-fn answer_to(number: puzzles.Number, lines: Str) -> Text {
+pub fn answer_to(number: puzzles.Number, lines: Str) -> Text {
   var game = Game.new(number)
   game.play(lines)
 }
@@ -330,60 +329,4 @@ test "any move at any stage of a solution can be shown" {
 
     game.stack.place(next)
   }
-}
-
-test "a hint keeps what works, even if it isn't in the known solution" {
-  var game = Game.new(4)
-  expect game.play("hint") == `Try "folio 0 on table".`
-  expect game.play("f 0, m -7, hint") == `Try "atlas 7 on folio".`
-  expect game.play("undo, m -3, hint") == `Try "shift missal -8".`
-  expect game.play("undo, m -6, a 7, t 14, hint") == "The tea is already there."
-}
-
-test "a hint shifts a piece to go on, or to win" {
-  var game = Game.new(4)
-  expect game.play("f 0, m -6, a 6, hint") == `Try "shift atlas 7".`
-  expect game.play("shift atlas 7, hint") == `Try "teacup 14 on atlas".`
-  expect game.play("t 13, hint") == `Try "shift teacup 14".`
-  expect game.play("shift teacup 14, hint") == "The tea is already there."
-}
-
-test "a hint says alone only where that matters" {
-  expect answer_to(4, "f -1, m -7, a 6, t 13, hint") == `Try "shift folio 0".`
-  expect answer_to(3, "a -1, h -7, hint") == `Try "shift atlas 0".`
-  expect answer_to(2, "g -3, s 2, hint") == `Try "shift gazetteer -2 alone".`
-}
-
-test "a hint says to go back if no shift will do" {
-  expect answer_to(4, "f 0, m -6, a -5, t -5, hint")
-    == "You recall a different way. Type \"back 2\", and then try\n\"atlas 7 on folio\"."
-  expect answer_to(4, "f 0, m -6, a -5, hint").contains(`Type "back 1", and`)
-}
-
-test "a hint doesn't tear down a stack that only needs its teacup" {
-  var game = Game.new(12)
-  _ = game.play("e -4, a 0, m -7, s 3, f 8, h 0, j 14")
-  expect game.play("hint") == `Try "teacup 20 on journal".`
-  expect game.play("teacup 20 on journal").contains("Solved!")
-}
-
-test "the move in a hint can be copied from one line" {
-  expect answer_to(1, "j -5, t -5, hint").contains(`"journal -2 on table"`)
-}
-
-test "doing as the hints say wins from any stack" (number: puzzles.Number, seed: u64) {
-  var game = Game.new(number), rng = random.new(seed)
-  offered = game.stack.books + [Piece.teacup]
-  for _ in 0..rng.below(40) {
-    _ = game.play("{offered[rng.below(offered.size)].name} {rng.below(20) - 10}")
-  }
-
-  // Only the first hint can be a shift, and each of the others places a piece.
-  for _ in 0..=offered.size {
-    for at, part in game.play("hint").split('"').list() {
-      if at % 2 == 1 { _ = game.play(part) }
-    }
-  }
-
-  expect game.solved.has(number)
 }

@@ -1,8 +1,5 @@
 // Plays the game against the model: every move near each solution, and then at random.
 import random
-import ./commands { Command }
-import ./hints
-import ./model
 import ./moves { Move }
 import ./player { Player }
 import ./puzzles
@@ -86,61 +83,9 @@ test "a tower of every piece is shown as the model says" {
   }
 }
 
-// Goes by a hint's words alone, as a player has to.
-fn Player.follow_hints(edit self) {
-  // Only the first hint may shift a piece or go back.
-  match @hinted() {
-    [:shift(shift)] => @try_shift(shift)
-    [:back(count), :place(move)] => {
-      @check_that_no_shift_helps()
-      @try_back(count)
-      @try_move(move)
-    }
-    else => {}
-  }
-
-  for _ in @offered() {
-    [:place(move)] = @hinted() else break
-    @try_move(move)
-  }
-
-  expect @say("hint") == "The tea is already there."
-}
-
-// The commands that a hint quotes.
-fn Player.hinted(edit self) -> List<Command> {
-  var quoted = List<Command>()
-  for at, part in @say("hint").split('"').list() {
-    if at % 2 == 1 { quoted.push(commands.parse(part)) }
-  }
-
-  quoted
-}
-
-// After any shift that the model accepts, a hint would still take pieces back.
-fn Player.check_that_no_shift_helps(self) {
-  for own in @placed {
-    for middle in room.left_wall..=room.right_wall {
-      for is_alone in [false, true] {
-        built =
-          model.shifted(@puzzle.obstacles, @placed, Shift { piece: own.piece, middle, is_alone })
-        if built.size < @placed.size { continue }
-        var shifted = @puzzle.empty_stack()
-        for next in built { shifted.place(next) }
-        expect hints.is_stuck(@puzzle, shifted)
-      }
-    }
-  }
-}
-
-test "a player's own stacks are shown as the model says, and hints finish them" (
-  number: puzzles.Number,
-  seed: u64,
-) {
+test "a player's own stacks are shown as the model says" (number: puzzles.Number, seed: u64) {
   var player = Player.new(number), rng = random.new(seed)
   wander(edit player, edit rng)
-  player.follow_hints()
-  expect player.say("look").contains("Solved!")
   for _ in 0..rng.below(player.changes.size + 2) { player.try_undo() }
   player.placed.clear()
   player.changes.clear()

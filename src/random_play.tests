@@ -25,6 +25,14 @@ pub fn wander(edit player: Player, edit rng: random.Rng) {
   }
 }
 
+// Lowers pieces near the table's edge, without aiming at those that are there.
+pub fn scatter(edit player: Player, edit rng: random.Rng) {
+  offered = player.offered()
+  for _ in 0..rng.below(40) {
+    player.try_move(Move { piece: offered[rng.below(offered.size)], middle: rng.below(20) - 10 })
+  }
+}
+
 // Aims near a piece that's there, which makes for tall and branching stacks.
 pub fn random_move(player: Player, edit rng: random.Rng) -> Move {
   pool: List<Piece> = if rng.below(10) == 0 { Piece.all } else { player.offered() }
