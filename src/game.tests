@@ -1,4 +1,4 @@
-import ./room
+// What each command answers, in cases that were worked out by hand. Hints are in src/hints.tests.
 import ./wording
 
 // Plays commands that are separated by commas, and returns the answer to the last.
@@ -13,24 +13,12 @@ pub fn answer_to(number: puzzles.Number, lines: Str) -> Text {
   game.play(lines)
 }
 
-test "only a teacup at the target wins" {
-  var game = Game.new(1)
-  expect game.play("j -2, t 3").ends_with("1 inch short of the goal. Try where, shift or back.")
-  expect not game.play("puzzles").contains("solved")
-  expect game.play("undo, t 4").contains("Solved! The tea stands 4 inches past")
-  expect game.play("restart, puzzles").lines()[0].ends_with("solved")
-  expect game.stack.placed.is_empty()
+// The answer to a shift or a back that fails when the last of `lines` is played.
+fn setback(number: puzzles.Number, lines: Str, title: Str) -> Text {
+  wording.setback(title, answer_to(number, lines))
 }
 
-test "a placement that tips is shown, and then taken back" {
-  var game = Game.new(1)
-  before = game.play("j 0, look")
-  answer = game.play("t 4")
-  expect answer.contains(`""^`) and answer.contains(`\_T_/`)
-  expect answer.contains("-1 1/3  right at 0")  // 4 oz at 4 in, over 12 oz in all.
-  expect answer.contains("The Journal would tip to the right over the table's edge (at 0).")
-  expect game.play("look") == before
-}
+// Placing
 
 test "a book lands on top, unless it's slid in underneath" {
   var game = Game.new(8)
@@ -51,6 +39,16 @@ test "a piece that's sent on a book rests on that book, or is refused" {
   expect game.play("t 14 on a").contains("Solved!")
 }
 
+test "a placement that tips is shown, and then taken back" {
+  var game = Game.new(1)
+  before = game.play("j 0, look")
+  answer = game.play("t 4")
+  expect answer.contains(`""^`) and answer.contains(`\_T_/`)
+  expect answer.contains("-1 1/3  right at 0")  // 4 oz at 4 in, over 12 oz in all.
+  expect answer.contains("The Journal would tip to the right over the table's edge (at 0).")
+  expect game.play("look") == before
+}
+
 test "each refusal says why" {
   var game = Game.new(6)
   expect game.play("undo") == "There's nothing to take back."
@@ -69,21 +67,28 @@ test "each refusal says why" {
     == "The Novel would be a second support for the Atlas."
 }
 
-test "a shift can win, and the puzzle stays solved" {
-  var game = Game.new(4)
-  short = game.play("f -1, m -7, a 6, t 13")
-  won = answer_to(4, "f 0, m -6, a 7, t 14")
-  expect game.play("shift folio 0") == "You shift the Folio to 0.\n\n{won}"
-  expect game.play("shift folio -1") == "You shift the Folio to -1.\n\n{short}"
-  expect game.play("undo") == "You put things back as they were.\n\n{won}"
-  expect game.play("undo") == "You put things back as they were.\n\n{short}"
-  expect game.play("undo").starts_with("You take back the Teacup.\n\n")
-  expect game.play("quit") == "Back to work, with 1 of 12 puzzles solved."
+test "a piece that's placed already is pointed to where, shift and back" {
+  expect answer_to(12, "e -4, e 0")
+    == "The Encyclopedia is already in the stack. Try where, shift or back to move it."
 }
 
-// The answer to a shift or a back that fails when the last of `lines` is played.
-fn setback(number: puzzles.Number, lines: Str, title: Str) -> Text {
-  wording.setback(title, answer_to(number, lines))
+// Shifting
+
+test "a shift takes the load along, however high, unless it's alone" {
+  var game = Game.new(4)
+  _ = game.play("f -4, a -4, m -4, shift atlas 3 alone")
+  expect game.stack.placed.map(each => each.middle) == [-4, 3, -4]
+  _ = game.play("shift atlas 1, shift folio -6 alone")
+  expect game.stack.placed.map(each => each.middle) == [-6, 1, -6]
+  _ = game.play("shift folio -5")
+  expect game.stack.placed.map(each => each.middle) == [-5, 2, -5]
+}
+
+test "a piece can hop a lamp, but not stop in it" {
+  var game = Game.new(7)
+  expect game.play("j -1, a -1, t -1, shift t 2")
+    .contains("\nThe Teacup would hit a lamp's shade.\n")
+  expect game.play("shift t 6").starts_with("You shift the Teacup to 6.\n\n")
 }
 
 test "a refused shift names the first piece that fails, and answers as placing it would" {
@@ -104,23 +109,6 @@ test "a shift is refused if only the finished stack would stand" {
   expect game.play("f 0, m -6, shift f 1").contains("fails when the Folio goes on.")
 }
 
-test "a shift takes the load along, however high, unless it's alone" {
-  var game = Game.new(4)
-  _ = game.play("f -4, a -4, m -4, shift atlas 3 alone")
-  expect game.stack.placed.map(each => each.middle) == [-4, 3, -4]
-  _ = game.play("shift atlas 1, shift folio -6 alone")
-  expect game.stack.placed.map(each => each.middle) == [-6, 1, -6]
-  _ = game.play("shift folio -5")
-  expect game.stack.placed.map(each => each.middle) == [-5, 2, -5]
-}
-
-test "a piece can hop a lamp, but not stop in it" {
-  var game = Game.new(7)
-  expect game.play("j -1, a -1, t -1, shift t 2")
-    .contains("\nThe Teacup would hit a lamp's shade.\n")
-  expect game.play("shift t 6").starts_with("You shift the Teacup to 6.\n\n")
-}
-
 test "a shift that changes nothing says why, and leaves nothing to undo" {
   var game = Game.new(9)
   expect game.play("f -1, g -1, shift atlas 0") == "The Atlas is out on loan for this puzzle."
@@ -135,6 +123,8 @@ test "a shift that changes nothing says why, and leaves nothing to undo" {
     """
   expect game.play("undo").starts_with("You take back the Gazetteer.")
 }
+
+// Asking where
 
 test "where lists the room on each support for a piece in hand" {
   expect answer_to(4, "f -4, a -4, m -4, where teacup") == """
@@ -159,22 +149,7 @@ test "where lists both kinds of shift for a placed piece" {
     == "The Teacup can shift:\nwith its load: -8 to -1, 5 to 6\nalone: -8 to -1, 5 to 6"
 }
 
-test "help and the answer to a piece that's placed already point to shift, where and back" {
-  expect answer_to(12, "e -4, e 0")
-    == "The Encyclopedia is already in the stack. Try where, shift or back to move it."
-  for word in ["shift", "where", "back"] {
-    expect manual.help.lines().any(line => line.starts_with(word))
-  }
-}
-
-test "back leaves the other pieces where they were shifted to" {
-  var game = Game.new(4)
-  built = game.play("f -1, m -7, a 6")
-  _ = game.play("shift f 0, back 2")
-  expect game.stack.placed == [Placement { piece: :folio, middle: 0, row: 0 }]
-  expect game.play("back, undo, undo, undo") == "You put things back as they were.\n\n{built}"
-  expect game.play("shift a 5, restart, undo") == "There's nothing to take back."
-}
+// Going back by a count, and undoing
 
 test "back takes the last pieces, and undo puts them back" {
   var game = Game.new(4)
@@ -188,6 +163,23 @@ test "back takes the last pieces, and undo puts them back" {
   expect game.play("undo") == "You put things back as they were.\n\n{three}"
   expect game.play("undo").starts_with("You take back the Atlas.\n\n")
 }
+
+test "back leaves the other pieces where they were shifted to" {
+  var game = Game.new(4)
+  built = game.play("f -1, m -7, a 6")
+  _ = game.play("shift f 0, back 2")
+  expect game.stack.placed == [Placement { piece: :folio, middle: 0, row: 0 }]
+  expect game.play("back, undo, undo, undo") == "You put things back as they were.\n\n{built}"
+  expect game.play("shift a 5, restart, undo") == "There's nothing to take back."
+}
+
+test "restarting or opening a puzzle leaves nothing to undo" {
+  var game = Game.new(4)
+  _ = game.play("f 0, m -6, back")
+  expect game.play("{each("restart", "puzzle 4", "next")}, undo") == "There's nothing to take back."
+}
+
+// Going back by name
 
 test "back by name leaves the later pieces, and a piece that's placed again goes last" {
   var game = Game.new(4)
@@ -204,6 +196,16 @@ test "back by name leaves another pile on the table alone" {
   expect game.play("where h") == "The Hymnal can go:\non table: -12\non bestiary: -9 to -5"
   expect game.play("h -12, back b").starts_with("You take back the Bestiary.\n\n")
   expect game.play("back 1") == "You take back the Hymnal.\n\n{answer_to(9, "g -4")}"
+}
+
+test "back by name leaves the other pieces where they were shifted to" {
+  var game = Game.new(4)
+  built = game.play("f -4, m -9, a 1")
+  expect game.play("shift folio -3, back m")
+    == "You take back the Missal.\n\n{answer_to(4, "f -3, a 2")}"
+  expect game.play("where f") == "The Folio can shift:\nwith its load: -6 to -3\nalone: -6 to -3"
+  expect game.play("undo, undo") == "You put things back as they were.\n\n{built}"
+  expect game.play("undo").starts_with("You take back the Atlas.\n\n")
 }
 
 test "back by name takes the load too, and undo restores the building order" {
@@ -224,26 +226,6 @@ test "the teacup can be taken back by name, and each back takes one undo" {
   }
 
   expect game.play("undo").starts_with("You take back the Missal.\n\n")
-}
-
-test "back by name leaves the other pieces where they were shifted to" {
-  var game = Game.new(4)
-  built = game.play("f -4, m -9, a 1")
-  expect game.play("shift folio -3, back m")
-    == "You take back the Missal.\n\n{answer_to(4, "f -3, a 2")}"
-  expect game.play("where f") == "The Folio can shift:\nwith its load: -6 to -3\nalone: -6 to -3"
-  expect game.play("undo, undo") == "You put things back as they were.\n\n{built}"
-  expect game.play("undo").starts_with("You take back the Atlas.\n\n")
-}
-
-test "a puzzle stays solved when its pieces are taken back by name" {
-  var game = Game.new(4)
-  won = game.play("f 0, m -6, a 7, t 14")
-  expect game.play("back folio").starts_with("You take back 4 pieces.\n\n")
-  expect game.stack.placed.is_empty()
-  expect game.play("undo") == "You put things back as they were.\n\n{won}"
-  expect game.play("back teacup") == "You take back the Teacup.\n\n{answer_to(4, "f 0, m -6, a 7")}"
-  expect game.play("quit") == "Back to work, with 1 of 12 puzzles solved."
 }
 
 test "back with a piece that isn't placed says why, and leaves nothing to undo" {
@@ -272,12 +254,37 @@ test "back by name is refused if the rest would stand only in another order" {
     == "You take back the Hymnal.\n\n{answer_to(12, "f 0, m -3, j 6")}"
 }
 
-expect manual.help.lines().any(line => line.starts_with("back missal "))
+// Winning
 
-test "restarting or opening a puzzle leaves nothing to undo" {
+test "only a teacup at the target wins" {
+  var game = Game.new(1)
+  expect game.play("j -2, t 3").ends_with("1 inch short of the goal. Try where, shift or back.")
+  expect not game.play("puzzles").contains("solved")
+  expect game.play("undo, t 4").contains("Solved! The tea stands 4 inches past")
+  expect game.play("restart, puzzles").lines()[0].ends_with("solved")
+  expect game.stack.placed.is_empty()
+}
+
+test "a shift can win, and the puzzle stays solved" {
   var game = Game.new(4)
-  _ = game.play("f 0, m -6, back")
-  expect game.play("{each("restart", "puzzle 4", "next")}, undo") == "There's nothing to take back."
+  short = game.play("f -1, m -7, a 6, t 13")
+  won = answer_to(4, "f 0, m -6, a 7, t 14")
+  expect game.play("shift folio 0") == "You shift the Folio to 0.\n\n{won}"
+  expect game.play("shift folio -1") == "You shift the Folio to -1.\n\n{short}"
+  expect game.play("undo") == "You put things back as they were.\n\n{won}"
+  expect game.play("undo") == "You put things back as they were.\n\n{short}"
+  expect game.play("undo").starts_with("You take back the Teacup.\n\n")
+  expect game.play("quit") == "Back to work, with 1 of 12 puzzles solved."
+}
+
+test "a puzzle stays solved when its pieces are taken back by name" {
+  var game = Game.new(4)
+  won = game.play("f 0, m -6, a 7, t 14")
+  expect game.play("back folio").starts_with("You take back 4 pieces.\n\n")
+  expect game.stack.placed.is_empty()
+  expect game.play("undo") == "You put things back as they were.\n\n{won}"
+  expect game.play("back teacup") == "You take back the Teacup.\n\n{answer_to(4, "f 0, m -6, a 7")}"
+  expect game.play("quit") == "Back to work, with 1 of 12 puzzles solved."
 }
 
 test "the whole game can be won" {
@@ -301,6 +308,13 @@ test "winning the last puzzle isn't winning them all" {
   expect game.play("quit") == "Back to work, with 1 of 12 puzzles solved."
 }
 
+// Help, and the width of answers
+
+test "help lists shift, where and both forms of back" {
+  start = each("shift", "where", "back, back 2 ", "back missal ")
+  expect answer_to(1, "help").lines().any(line => line.starts_with(start))
+}
+
 test "any play gets answers that fit in 80 columns" (
   number: puzzles.Number,
   played: List<Command>,
@@ -315,18 +329,4 @@ test "any play gets answers that fit in 80 columns" (
 test "a long title and long fractions fit in 80 columns" {
   var game = Game.new(12)
   expect game.play("h -6, a -5, t -10, e 0").lines().all(line => line.size < 80)
-}
-
-test "any move at any stage of a solution can be shown" {
-  var game = Game.new(each(1..=puzzles.count))
-  for next in copy game.puzzle().solution {
-    for piece in game.stack.books + [Piece.teacup] {
-      for middle in room.left_wall..=room.right_wall {
-        var trial = copy game
-        expect trial.play("{piece.name} {middle}").lines().all(line => line.size < 80)
-      }
-    }
-
-    game.stack.place(next)
-  }
 }

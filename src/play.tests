@@ -11,7 +11,7 @@ test "every move at every stage of a solution is answered as the model says" {
   var player = Player.new(each(1..=puzzles.count))
   player.check_status(player.game.welcome())
   for next in copy player.puzzle.solution {
-    for piece in player.offered().filter(each => player.placed.all(own => own.piece != each)) {
+    for piece in player.offered() {
       for onto in player.supports() {
         for middle in room.left_wall..=room.right_wall {
           var trial = copy player
