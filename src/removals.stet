@@ -11,6 +11,17 @@ pub spec fn left_without(placed: [Placement], piece: Piece) -> [Placement] {
   not_borne(placed, base, placed.size)
 }
 
+// Taking back a piece by name moves nothing, and takes another only with the book that it lies on.
+pub proof fn only_a_piece_and_its_load_are_taken(stack: Stack, piece: Piece) {
+  spec rest = left_without(stack.placed, piece)
+  claim every own in rest { stack.placed.has(own) and own.piece != piece }
+  claim every own in stack.placed {
+    rest.has(own)
+      or own.piece == piece
+      or any lower in stack.placed { own.rests_on(lower) and not rest.has(lower) }
+  }
+}
+
 // Those of the first `count` placements that the one at `base` doesn't bear.
 pub spec fn not_borne(placed: [Placement], base: Int, count: Int) -> [Placement] {
   claim if count <= placed.size {

@@ -154,3 +154,11 @@ pub proof fn every_stage_stands(stack: Stack, count: Size) {
   require count <= stack.placed.size
   claim all_stand(stack.placed[..count])
 }
+
+// Later placements never give a piece a second support.
+pub proof fn nothing_rests_on_two(stack: Stack, upper: Size, first: Size, second: Size) {
+  require upper < stack.placed.size and first < stack.placed.size and second < stack.placed.size
+  require stack.placed[upper].rests_on(stack.placed[first])
+  require stack.placed[upper].rests_on(stack.placed[second])
+  claim first == second
+}
