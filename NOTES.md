@@ -25,13 +25,12 @@
   doesn't reach that end. For a book on the table it always runs to the edge.
 - Pieces may touch each other's ends, and lamps, shelves and walls, but none of those holds a piece
   up or down.
-- A piece that's lowered or shifted passes any lamp or shelf on the way. `on BOOK` or `on table`
-  slides it in lower down, unless it would touch the underside of another piece. A piece that's sent
-  `on BOOK` and would miss that book is refused, even if another could hold it there.
-- The teacup weighs 4 oz, goes on a book, balances as a book does, and carries nothing. Its distance
-  runs from the table's edge to its middle. It may be set down short of the target, and the answer
-  then ends "Try where, shift or back."
-- A placement that would tip is shown, with a negative margin for each book that it would tip.
+- A piece that's lowered or shifted passes any lamp or shelf on the way. One that's slid in
+  `on BOOK` or `on table` is refused if it would touch the underside of another piece, or if it
+  would miss that book, even where another could hold it.
+- The teacup goes on a book, balances as a book does, and carries nothing. It may be set down short
+  of the target, and the answer then ends "Try where, shift or back."
+- When a placement would tip several books, the table shows a negative margin for each.
 - A refused shift or `back` by name says which piece is the first that couldn't be placed again, and
   gives the answer that placing it then would get.
 - `shift`, `where`, `back` and `alone` have no short forms.

@@ -1,5 +1,5 @@
-// Whole sittings, word for word, through the real main. The pictures and the tables of margins are
-// left out, since src/play.tests compares those with the model.
+// Whole sittings, word for word, through the real main. Except in README.md's, the pictures and the
+// tables of margins are left out, since src/play.tests compares those with the model.
 import server/scenarios { run_command }
 import ./main
 
@@ -11,14 +11,25 @@ const introduction = """
   is 3 inches back from it, and "teacup 2" is 2 past it. Type help for more.
   """
 
-// The player types the lines that begin with ">", and the game prints the others.
+const readme: [u8] = embed "../README.md"
+
+// In a dialogue, the player types the lines that begin with ">", and the game prints the others.
+fn typed(dialogue: Str) -> Text {
+  dialogue.lines()
+    .filter_map(line => line.strip_prefix(">"))
+    .map(line => "{line.trim()}\n")
+    .join("")
+}
+
+fn printed(dialogue: Str) -> List<Str> {
+  dialogue.lines().filter(line => not line.starts_with(">"))
+}
+
 fn check_sitting(options: Str, dialogue: Str) {
-  typed = dialogue.lines().filter_map(line => line.strip_prefix(">"))
-  answers = dialogue.lines().filter(line => not line.starts_with(">"))
   scenarios.run(main.main, autostart: false, () => {
-    result = run_command(options, input: typed.map(line => "{line.trim()}\n").join(""))
+    result = run_command(options, input: typed(dialogue))
     expect result.exit_code == 0
-    expect spoken_lines(result.stdout) == introduction.lines() + answers
+    expect spoken_lines(result.stdout) == introduction.lines() + printed(dialogue)
   })
 }
 
@@ -26,6 +37,16 @@ fn spoken_lines(output: Str) -> List<Str> {
   output.split_text("\n\n")
     .filter(part => not part.starts_with("|") and not part.contains("margin  would tip"))
     .flat_map(part => part.lines())
+}
+
+test "the game in README.md runs as shown" with scenarios {
+  page = readme.utf8_lossy()
+  example = page.cut_text("```text\n").1 else panic("README.md has an example")
+  (dialogue, _) = example.cut_text("```")
+  scenarios.run(main.main, autostart: false, () => {
+    result = run_command("--puzzle 3", input: typed(dialogue))
+    expect result.stdout.trim_end().lines() == printed(dialogue)
+  })
 }
 
 test "a counterweight has to come first, and can't be taken back while it's needed" with scenarios {

@@ -6,7 +6,7 @@ expect_text() {
   grep -qF -- "$1" out || { echo "expected '$1', but the output ends: $(tail -n 30 out)"; exit 1; }
 }
 
-# The game in README.md.
+# A game with a tip and a win.
 printf '%s\n' 'folio 0' 'atlas 7' 'missal -6' 'atlas 7' 'teacup 14' quit | "$PROGRAM" -p 4 > out
 expect_text "The Folio would tip to the right over the table's edge (at 0)."
 expect_text 'Solved! The tea stands 14 inches past'
